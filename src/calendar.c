@@ -1,0 +1,65 @@
+// Answers the port in calendar.stet, by calling the module in c/. The types of the port's parameters
+// keep every number in the range that the module needs, so each fits in an int.
+// files: c
+// cc: -Ic c/fiscal.c
+#include "fiscal.h"
+#include "stet.h"
+
+static fiscal_calendar *unwrap(Calendar *self) { return (fiscal_calendar *)self; }
+
+static fiscal_date to_date(TimeDate date) { return (fiscal_date){date.year, date.month, date.day}; }
+
+static TimeDate from_date(fiscal_date date) { return (TimeDate){date.year, date.month, date.day}; }
+
+static fiscal_year_end to_year_end(YearEnd year_end) {
+  return (fiscal_year_end){
+      .method = year_end.method == Method_nearest ? FISCAL_NEAREST : FISCAL_LAST,
+      .weekday = year_end.weekday - Weekday_monday + 1,
+      .month = year_end.month - Month_january + 1,
+  };
+}
+
+static FiscalYear from_year(int index, fiscal_year year) {
+  return (FiscalYear){
+      .index = index,
+      .named_for = year.named_for,
+      .is_transition = year.is_transition,
+      .first_day = from_date(year.first_day),
+      .last_day = from_date(year.last_day),
+  };
+}
+
+static StetOutcome calendar_Calendar_build(Settings given, StetOutcome ok(Calendar *result)) {
+  fiscal_settings settings = {given.first_year, to_year_end(given.year_end), NULL};
+  fiscal_transition transition;
+  if (given.transition.is_some) {
+    Transition declared = given.transition.value;
+    transition = (fiscal_transition){to_date(declared.first_day), declared.days,
+                                     to_year_end(declared.new_year_end)};
+    settings.transition = &transition;
+  }
+
+  fiscal_calendar *calendar;
+  switch (fiscal_build(&settings, &calendar)) {
+    case FISCAL_OK: return ok((Calendar *)calendar);
+    case FISCAL_BAD_TRANSITION_START: return fail_with_Mismatch(Mismatch_transition_start);
+    case FISCAL_BAD_TRANSITION_END: return fail_with_Mismatch(Mismatch_transition_end);
+    case FISCAL_NO_MEMORY: break;
+  }
+  return stet_fail("there's no memory for the fiscal calendar");
+}
+
+static void calendar_free_Calendar(Calendar *self) { fiscal_free(unwrap(self)); }
+
+static int64_t calendar_Calendar_year_count(Calendar *self) {
+  return fiscal_year_count(unwrap(self));
+}
+
+static FiscalYearList calendar_Calendar_years(Calendar *self, int64_t first, int64_t last) {
+  FiscalYearList years = {0};
+  fiscal_year year;
+  for (int index = first; index <= last && fiscal_year_at(unwrap(self), index, &year); index++) {
+    stet_push(&years, from_year(index, year));
+  }
+  return years;
+}

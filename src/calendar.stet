@@ -1,0 +1,74 @@
+// The company's fiscal calendar. It's kept by the C module in c/, which calendar.c connects to this
+// port. Nothing is proved about C, so its answers are checked here as they arrive.
+
+import time { Date }
+import ./settings { Settings }
+
+const days_in_52_weeks = 364
+const days_in_53_weeks = 371
+
+// A fiscal year's place in the calendar, where the first year is 0.
+pub type YearIndex = Int where 0 <= it <= 9999
+
+pub data FiscalYear {
+  index: YearIndex,
+  named_for: time.Year,  // The calendar year of its year-end month.
+  is_transition: Bool,
+  first_day: Date,
+  last_day: Date,
+}
+
+pub fn FiscalYear.name(self) -> Text {
+  prefix = if @is_transition { "TY" } else { "FY" }
+  "{prefix}{@named_for}"
+}
+
+pub fn FiscalYear.days(self) -> Int { time.days_between(@first_day, @last_day) + 1 }
+
+pub fn FiscalYear.has_53_weeks(self) -> Bool { @days() == days_in_53_weeks }
+
+fn FiscalYear.follows(self, previous: FiscalYear) -> Bool {
+  time.days_between(previous.last_day, @first_day) == 1
+}
+
+fn FiscalYear.is_as_declared(self, settings: Settings) -> Bool {
+  if settings.transition is some(transition) and transition.first_day == @first_day {
+    @is_transition and @days() == transition.days
+  } else {
+    not @is_transition and (@days() == days_in_52_weeks or @has_53_weeks())
+  }
+}
+
+// The ways in which a declared transition can fail to join the years on either side of it.
+pub table Mismatch | message: Str {
+  transition_start | "the transition has to start the day after a year end, in or after the first year"
+  transition_end   | "the transition's last day has to be a year end under new_year_end"
+}
+
+pub foreign type Calendar
+
+pub port Fiscal {
+  // Call `open`, which also checks the years.
+  Calendar.build(settings: Settings) -> Calendar fails Mismatch
+
+  Calendar.year_count(self) readonly -> Size
+    guarded claim result >= 1
+
+  // Lists the years from `first` to `last`, which both have to be in the calendar.
+  Calendar.years(self, first: YearIndex, last: YearIndex) readonly -> List<FiscalYear>
+    guarded claim result.size == last - first + 1
+    guarded claim every i in 0..result.size { result[i].index == first + i }
+    guarded claim every i in 1..result.size { result[i].follows(result[i - 1]) }
+}
+
+// Builds the calendar, and checks every one of its years before any cutoff is placed.
+pub fn open(settings: Settings) -> Calendar {
+  calendar = Calendar.build(settings)
+  if not calendar.all_years().all(year => year.is_as_declared(settings)) {
+    panic("the C calendar built a year that isn't 52 weeks, 53 weeks or the declared transition")
+  }
+
+  calendar
+}
+
+pub fn Calendar.all_years(self) -> List<FiscalYear> { @years(0, @year_count() - 1) }

@@ -111,3 +111,47 @@ bool fiscal_year_at(const fiscal_calendar *calendar, int index, fiscal_year *yea
                         date_of(stored.last)};
   return true;
 }
+
+static const int months_in[] = {[FISCAL_YEAR] = 12, [FISCAL_QUARTER] = 3, [FISCAL_MONTH] = 1};
+
+/* The day after the year's first `count` periods. */
+static long day_after_periods(stored_year year, fiscal_kind kind, int count) {
+  int months = count * months_in[kind];
+  long day = year.first + 7 * (months / 3 * 13 + months % 3 * 4);
+  return months >= 12 || day > year.last ? year.last + 1 : day;
+}
+
+static int number_containing(stored_year year, fiscal_kind kind, long day) {
+  int number = 1;
+  while (day_after_periods(year, kind, number) <= day) number++;
+  return number;
+}
+
+bool fiscal_period_at(const fiscal_calendar *calendar, fiscal_kind kind, int year_index, int number,
+                      fiscal_period *period) {
+  if (year_index < 0 || year_index >= calendar->count) return false;
+  stored_year year = calendar->years[year_index];
+  int last_number = number_containing(year, kind, year.last);
+  if (number > last_number) number = last_number;
+  *period = (fiscal_period){year_index, number, date_of(day_after_periods(year, kind, number - 1)),
+                            date_of(day_after_periods(year, kind, number) - 1)};
+  return true;
+}
+
+bool fiscal_period_containing(const fiscal_calendar *calendar, fiscal_kind kind, fiscal_date date,
+                              fiscal_period *period) {
+  long day = day_of(date);
+  int low = 0, high = calendar->count; /* Search for the first year that hasn't ended before day. */
+  while (low < high) {
+    int middle = (low + high) / 2;
+    if (calendar->years[middle].last < day) {
+      low = middle + 1;
+    } else {
+      high = middle;
+    }
+  }
+
+  if (low == calendar->count || day < calendar->years[low].first) return false;
+  int number = number_containing(calendar->years[low], kind, day);
+  return fiscal_period_at(calendar, kind, low, number, period);
+}

@@ -40,6 +40,16 @@ typedef struct {
   fiscal_date first_day, last_day;
 } fiscal_year;
 
+/* A quarter has 13 weeks, as months of 4, 4 and 5. A year's last period ends when the year does, so
+ * it takes in a 53rd week, and a transition year's is cut short. */
+typedef enum { FISCAL_YEAR, FISCAL_QUARTER, FISCAL_MONTH } fiscal_kind;
+
+typedef struct {
+  int year_index;
+  int number; /* The first period of a year is 1. */
+  fiscal_date first_day, last_day;
+} fiscal_period;
+
 typedef enum {
   FISCAL_OK,
   FISCAL_NO_MEMORY,
@@ -58,5 +68,14 @@ int fiscal_year_count(const fiscal_calendar *calendar);
 
 /* The first year's index is 0. Returns false if there's no such year. */
 bool fiscal_year_at(const fiscal_calendar *calendar, int index, fiscal_year *year);
+
+/* Returns false if the date is outside the calendar. */
+bool fiscal_period_containing(const fiscal_calendar *calendar, fiscal_kind kind, fiscal_date date,
+                              fiscal_period *period);
+
+/* Finds a year's period by its number, from 1 up. If the year ends before that period would start,
+ * this finds its last one. Returns false if there's no such year. */
+bool fiscal_period_at(const fiscal_calendar *calendar, fiscal_kind kind, int year_index, int number,
+                      fiscal_period *period);
 
 #endif

@@ -2,6 +2,8 @@
 // keep every number in the range that the module needs, so each fits in an int.
 // files: c
 // cc: -Ic c/fiscal.c
+#include <stdlib.h>
+
 #include "fiscal.h"
 #include "stet.h"
 
@@ -27,6 +29,25 @@ static FiscalYear from_year(int index, fiscal_year year) {
       .first_day = from_date(year.first_day),
       .last_day = from_date(year.last_day),
   };
+}
+
+static const fiscal_kind kinds[] = {
+    [PeriodKind_year] = FISCAL_YEAR,
+    [PeriodKind_quarter] = FISCAL_QUARTER,
+    [PeriodKind_month] = FISCAL_MONTH,
+};
+
+static PeriodOrNone from_period(Calendar *self, PeriodKind kind, fiscal_period period) {
+  fiscal_year year;
+  if (!fiscal_year_at(unwrap(self), period.year_index, &year)) abort();
+  Period value = {
+      .kind_ = kind,
+      .year = from_year(period.year_index, year),
+      .number = period.number,
+      .first_day = from_date(period.first_day),
+      .last_day = from_date(period.last_day),
+  };
+  return (PeriodOrNone){.is_some = true, .value = value};
 }
 
 static StetOutcome calendar_Calendar_build(Settings given, StetOutcome ok(Calendar *result)) {
@@ -62,4 +83,18 @@ static FiscalYearList calendar_Calendar_years(Calendar *self, int64_t first, int
     stet_push(&years, from_year(index, year));
   }
   return years;
+}
+
+static PeriodOrNone calendar_Calendar_period_containing(Calendar *self, PeriodKind kind,
+                                                        TimeDate date) {
+  fiscal_period period;
+  bool is_found = fiscal_period_containing(unwrap(self), kinds[kind], to_date(date), &period);
+  return is_found ? from_period(self, kind, period) : (PeriodOrNone){0};
+}
+
+static PeriodOrNone calendar_Calendar_period_at(Calendar *self, PeriodKind kind, int64_t year,
+                                                int64_t number) {
+  fiscal_period period;
+  bool is_found = fiscal_period_at(unwrap(self), kinds[kind], year, number, &period);
+  return is_found ? from_period(self, kind, period) : (PeriodOrNone){0};
 }

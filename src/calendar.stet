@@ -39,6 +39,29 @@ fn FiscalYear.is_as_declared(self, settings: Settings) -> Bool {
   }
 }
 
+pub type PeriodKind = year | quarter | month
+pub type PeriodNumber = Int where 1 <= it <= 12
+
+pub data Period {
+  kind: PeriodKind,
+  year: FiscalYear,
+  number: PeriodNumber,  // Its place in its year.
+  first_day: Date,
+  last_day: Date,
+} where year.first_day <= first_day <= last_day <= year.last_day
+
+Period is Shown {
+  fn text(self) -> Text {
+    part = match @kind {
+      :year => ""
+      :quarter => " Q{@number}"
+      :month => " M{@number}"
+    }
+
+    "{@year.name()}{part} ({@first_day} to {@last_day})"
+  }
+}
+
 // The ways in which a declared transition can fail to join the years on either side of it.
 pub table Mismatch | message: Str {
   transition_start | "the transition has to start the day after a year end, in or after the first year"
@@ -59,6 +82,20 @@ pub port Fiscal {
     guarded claim result.size == last - first + 1
     guarded claim every i in 0..result.size { result[i].index == first + i }
     guarded claim every i in 1..result.size { result[i].follows(result[i - 1]) }
+
+  // Returns none if the date is outside the calendar.
+  Calendar.period_containing(self, kind: PeriodKind, date: Date) readonly -> Period?
+    guarded claim if result is some(period) { period.first_day <= date <= period.last_day }
+
+  // A transition year that's too short to have this period gives its last one. Returns none if the
+  // year is past the end of the calendar.
+  Calendar.period_at(self, kind: PeriodKind, year: YearIndex, number: PeriodNumber) readonly
+    -> Period?
+    guarded claim if result is some(period) { period.year.index == year }
+    guarded claim if result is some(period) {
+      period.number == number
+        or (period.year.is_transition and period.last_day == period.year.last_day)
+    }
 }
 
 // Builds the calendar, and checks every one of its years before any cutoff is placed.

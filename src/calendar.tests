@@ -1,4 +1,6 @@
-import ./samples { Company, day, mover, plain_year_end, retailer }
+import sim
+import tasks
+import ./samples { Company, day, mover, plain_year_end, retailer, shifted }
 import ./settings { Transition, YearEnd }
 
 fn FiscalYear.summary(self) -> Text { "{@name()} {@first_day} {@last_day} {@days()}" }
@@ -60,4 +62,67 @@ test "the calendar can run from the year 1 to the last that ends by 9999" {
   for year in years[..9998] {
     expect year.last_day == plain_year_end(year_end, year.index + 1)
   }
+}
+
+fn shown(period: Period?) -> Text {
+  if period is some(found) { "{found}" } else { "none" }
+}
+
+fn weeks_in_months(fiscal: Calendar, year: YearIndex) -> List<Int> {
+  List.filled_by(12, at => {
+    month = fiscal.period_at(:month, year, at + 1) else panic("the year is in the calendar")
+    (time.days_between(month.first_day, month.last_day) + 1) / 7
+  })
+}
+
+test "quarters are 4-4-5, and the last month takes a 53rd week" {
+  fiscal = open(retailer)
+  expect weeks_in_months(fiscal, 16) == [4, 4, 5, 4, 4, 5, 4, 4, 5, 4, 4, 5]
+  expect weeks_in_months(fiscal, 17) == [4, 4, 5, 4, 4, 5, 4, 4, 5, 4, 4, 6]
+  expect shown(fiscal.period_containing(:quarter, day("2018-02-03")))
+    == "FY2018 Q4 (2017-10-29 to 2018-02-03)"
+}
+
+test "a transition year's last period is cut short, and stands in for those that it lacks" {
+  fiscal = open(mover)
+  expect shown(fiscal.period_at(:year, 18, 1)) == "TY2018 (2018-02-04 to 2018-06-30)"
+  expect shown(fiscal.period_at(:quarter, 18, 1)) == "TY2018 Q1 (2018-02-04 to 2018-05-05)"
+  expect shown(fiscal.period_at(:quarter, 18, each(2..=4)))
+    == "TY2018 Q2 (2018-05-06 to 2018-06-30)"
+  expect shown(fiscal.period_at(:month, 18, each(5..=12))) == "TY2018 M5 (2018-06-03 to 2018-06-30)"
+}
+
+test "there are no periods outside the calendar" {
+  fiscal = open(retailer)
+  expect shown(fiscal.period_containing(:year, day("2000-01-30")))
+    == "FY2001 (2000-01-30 to 2001-02-03)"
+  expect fiscal.period_containing(:year, day(each("0000-01-01", "2000-01-29", "9999-01-31")))
+    is none
+  expect fiscal.period_at(:year, fiscal.year_count(), 1) is none
+}
+
+test "each period starts the day after the last, and they're numbered in order" (
+  company: Company,
+  kind: PeriodKind,
+) {
+  fiscal = open(company.settings())
+  var period = fiscal.period_at(kind, 0, 1) else panic("there's a first year")
+  while period.year.index < 6 {
+    expect fiscal.period_containing(kind, period.last_day) == period
+    next = fiscal.period_containing(kind, shifted(period.last_day, 1)) else panic("it runs to 9999")
+    expect next.first_day == shifted(period.last_day, 1)
+    expect next.number == if next.year == period.year { period.number + 1 } else { 1 }
+    period = next
+  }
+}
+
+test "an answer with a gap or an overlap between two years is stopped" {
+  var years = open(retailer).years(0, 1)
+  slip = each(-1, 0, 1)
+  years[1].first_day = shifted(years[1].first_day, slip)
+  fiscal = open(retailer)
+  Fiscal.years.answer_next(years)
+  sim.allow_panics(1)
+  is_accepted = tasks.isolated(() => fiscal.years(0, 1).size == 2) catch _ { false }
+  expect is_accepted == (slip == 0)
 }

@@ -1,0 +1,105 @@
+// Places a rule's cutoff for a trigger date.
+
+import time { Date }
+import ./calendar { Calendar, Fiscal, FiscalYear, Period, YearIndex }
+import ./rules { Rule, Years }
+
+pub data Cutoff {
+  date: Date,  // The last day on which the record has to be kept.
+  counted_from: Period,
+  counted_to: Period,
+  // The 53-week and transition years whose ends were passed between the trigger and the close.
+  unusual_years: List<FiscalYear>,
+}
+
+pub table OutOfRange | message: Str {
+  trigger            | "the trigger is outside the fiscal calendar"
+  cutoff             | "the cutoff is after the fiscal calendar's last year, in 9999"
+}
+
+// Whether a record that's kept through `date` has had this many whole calendar years.
+spec fn has_served(trigger: Date, years: Int, date: Date) -> Bool {
+  if date.year != trigger.year + years { return date.year > trigger.year + years }
+  if date.month != trigger.month { return date.month > trigger.month }
+  date.day >= trigger.day
+}
+
+// February 29 goes forward to March 1 in a year that lacks it, since February 28 would be a day
+// short.
+fn anniversary(trigger: Date, years: Years) -> Date? {
+  claim (result is none) == (trigger.year + years > 9999)
+  claim if result is some(day) {
+    every date: Date { has_served(trigger, years, date) == (date >= day) }
+  }
+
+  year = trigger.year + years
+  Date.of(year, trigger.month, trigger.day) else Date.of(year, 3, 1)
+}
+
+fn period_after(fiscal: Calendar, period: Period) -> Period? {
+  fiscal.period_containing(period.kind, try period.last_day.plus_days(1))
+}
+
+// A 53rd week comes at the end of its year, and so does a transition year's shortfall. So a year
+// only moves a close that's on or after its last day.
+fn moves_close(year: FiscalYear, close: Date) -> Bool {
+  (year.is_transition or year.has_53_weeks()) and year.last_day <= close
+}
+
+pub fn place(fiscal: Calendar, rule: Rule, trigger: Date) -> Cutoff uses Fiscal {
+  // Whatever the C calendar answers, retention isn't shortened.
+  claim if succeeds { has_served(trigger, rule.years, result.date) }
+  claim if succeeds {
+    result.counted_to.year.index == result.counted_from.year.index + rule.years
+  }
+
+  claim if succeeds { result.date >= result.counted_to.last_day }
+
+  // Nor is a record kept any longer than those need.
+  claim if succeeds {
+    every date: Date {
+      if has_served(trigger, rule.years, date) and date >= result.counted_to.last_day {
+        result.date <= date
+      }
+    }
+  }
+
+  own_period = fiscal.period_containing(rule.period, trigger) else fail OutOfRange.trigger
+  counted_from = match rule.start {
+    :own_period => own_period
+    :next_period => period_after(fiscal, own_period) else fail OutOfRange.cutoff
+  }
+
+  last_year = YearIndex.of(counted_from.year.index + rule.years) else fail OutOfRange.cutoff
+  counted_to =
+    fiscal.period_at(rule.period, last_year, counted_from.number) else fail OutOfRange.cutoff
+  close = counted_to.last_day
+  minimum = anniversary(trigger, rule.years) else fail OutOfRange.cutoff
+
+  years = fiscal.years(own_period.year.index, last_year)
+  Cutoff {
+    date: if close < minimum { minimum } else { close },
+    counted_from,
+    counted_to,
+    unusual_years: years.filter(year => moves_close(year, close)),
+  }
+}
+
+// Says what made this cutoff differ from a count of ordinary 52-week years.
+pub fn Cutoff.notes(self) -> List<Text> {
+  var notes = @unusual_years.map(year => {
+    if year.is_transition {
+      "{year.name()} is a transition year of {year.days().with_noun("day", "days")}"
+    } else {
+      "{year.name()} has 53 weeks"
+    }
+  })
+
+  extra_days = time.days_between(@counted_to.last_day, @date)
+  if extra_days > 0 {
+    extra = extra_days.with_noun("day", "days")
+    notes.push("kept {extra} past the fiscal close to make full calendar years")
+  }
+
+  notes
+}

@@ -1,5 +1,6 @@
 // The company's settings, from which its fiscal calendar is built.
 
+import json { Json }
 import time { Date }
 
 pub type Weekday = monday | tuesday | wednesday | thursday | friday | saturday | sunday
@@ -30,3 +31,8 @@ pub type TransitionDays = Int where 1 <= it <= 363
 pub data Transition { first_day: Date, days: TransitionDays, new_year_end: YearEnd }
 
 pub data Settings { first_year: FirstYear, year_end: YearEnd, transition: Transition? }
+
+Settings is Json
+
+// An unknown field is refused, so that a misspelled "transition" can't quietly change the calendar.
+pub fn parse(source: [u8]) -> Settings { json.decode_strict<Settings>(source) }

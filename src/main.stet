@@ -4,6 +4,7 @@ import system
 import time { Date }
 import ./calendar { Calendar }
 import ./cutoffs
+import ./records
 import ./rules
 import ./settings
 
@@ -15,14 +16,24 @@ data Options {
 
 type Command =
   | date(rule: Text, trigger: Date)  // print the cutoff for one rule and trigger date (YYYY-MM-DD)
+  // print the cutoffs for a CSV file of id, trigger and rule
+  | records(file: cli.File, RecordOptions)
+
+data RecordOptions {
+  rule: Text?,  // the rule for every record, if the file has no rule column
+}
 
 Options is cli.Cli { calendar as "-c --calendar FILE", command as "COMMAND" }
+RecordOptions is cli.Cli { rule as "--rule RULE" }
 
-const exit_refused: u8 = 1    // A rule or a trigger was refused.
-const exit_bad_input: u8 = 2  // The command line or a whole file can't be used.
+const exit_refused: u8 = 1        // A rule or a trigger was refused.
+const exit_bad_input: u8 = 2      // The command line or a whole file can't be used.
+const exit_lost_output: u8 = 101  // As for any lost print.
 
-// Why a run ended early.
+// Why a run failed.
 data Stop { exit_code: u8, message: Text }
+
+fn complain(message: Str) { Log.line("fiscal-cutoff: {system.unquoted_line(message)}") }
 
 fn unusable(file: cli.File, reason: Str) -> Stop {
   Stop { exit_code: exit_bad_input, message: "{file.text()}: {reason}" }
@@ -40,8 +51,12 @@ fn open_calendar(file: cli.File) -> Calendar {
   calendar.open(company) catch mismatch { fail unusable(file, mismatch.message) }
 }
 
+fn parse_rule(text: Str) -> rules.Rule {
+  rules.parse(text) catch e { fail Stop { exit_code: exit_refused, message: "{e}" } }
+}
+
 fn print_date(fiscal: Calendar, rule_text: Str, trigger: Date) {
-  rule = rules.parse(rule_text) catch e { fail Stop { exit_code: exit_refused, message: "{e}" } }
+  rule = parse_rule(rule_text)
   cutoff = cutoffs.place(fiscal, rule, trigger) catch e {
     fail Stop { exit_code: exit_refused, message: e.message }
   }
@@ -52,10 +67,33 @@ fn print_date(fiscal: Calendar, rule_text: Str, trigger: Date) {
   for note in cutoff.notes() { Console.print("Note:         {note}") }
 }
 
+fn print_records(fiscal: Calendar, file: cli.File, common_rule: Str?) {
+  if common_rule is some(text) { _ = parse_rule(text) }  // This reports a bad --rule just once.
+
+  source = read_file(file)
+  all = records.parse(source, common_rule) catch e { fail unusable(file, e.reason) }
+
+  var refused = 0
+  io.with_stdout(add => records.write_report(fiscal, all, add, (record, refusal) => {
+    refused += 1
+    complain("{file.text()}: line {record.line}: {refusal.reason}")
+  })) catch e {
+    fail Stop { exit_code: exit_lost_output, message: "the output is incomplete: {e}" }
+  }
+
+  if refused > 0 {
+    fail Stop {
+      exit_code: exit_refused,
+      message: "refused {refused} of {all.size.with_noun("record", "records")}",
+    }
+  }
+}
+
 fn run(options: Options) {
   fiscal = open_calendar(options.calendar)
   match options.command {
     :date(rule, trigger) => print_date(fiscal, rule, trigger)
+    :records(file, more) => print_records(fiscal, file, more.rule)
   }
 }
 
@@ -65,7 +103,8 @@ fn main() -> u8 {
   }
 
   run(options) catch stop {
-    return io.report(stop.exit_code, "fiscal-cutoff: {system.unquoted_line(stop.message)}")
+    complain(stop.message)
+    return stop.exit_code
   }
 
   0

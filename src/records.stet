@@ -1,0 +1,119 @@
+// Reads a CSV file of records, and gives each one a row with its cutoff or the reason it has none.
+
+import csv
+import time { Date }
+import ./calendar { Calendar }
+import ./cutoffs { Cutoff }
+import ./rules
+
+// The cells are kept as they were written, so that a record with a bad one can still be reported.
+pub data Record { line: Size, id: Text, trigger: Text, rule: Text }
+
+// Something that makes the whole file unusable.
+pub data BadFile { reason: Text }
+
+// Why one record has no cutoff.
+pub data Refusal { reason: Text }
+
+fn find_column(header: [Text], name: Str) -> Int? {
+  names = header.map(cell => cell.trim().lower_ascii())
+  if names.count(other => other == name) > 1 {
+    fail BadFile { reason: "two columns are named {name}" }
+  }
+
+  names.find_where(other => other == name)
+}
+
+fn needed_column(header: [Text], name: Str) -> Int {
+  find_column(header, name) else fail BadFile { reason: "no column is named {name}" }
+}
+
+type RuleSource = column(Int) | option(Text)
+
+// Having both is refused, since choosing one could give a record a shorter rule than was meant.
+fn rule_source(header: [Text], common_rule: Str?) -> RuleSource {
+  match (find_column(header, "rule"), common_rule) {
+    (some(column), none) => :column(column)
+    (none, some(rule)) => :option(rule)
+    (none, none) => fail BadFile { reason: "no column is named rule, and there's no --rule" }
+    (some(_), some(_)) => fail BadFile { reason: "it has a rule column, so --rule can't be used" }
+  }
+}
+
+fn next_row(edit reader: csv.Reader) -> Bool {
+  reader.next() catch e { fail BadFile { reason: "{e}" } }
+}
+
+// A damaged file is refused whole, because a misplaced quote can hide the records after it.
+pub fn parse(text: Str, common_rule: Str?) -> List<Record> {
+  var reader = csv.reader(text, ',')
+  if not next_row(edit reader) { fail BadFile { reason: "it has no header row" } }
+
+  header = copy reader.row
+  id_column = needed_column(header, "id")
+  trigger_column = needed_column(header, "trigger")
+  source = rule_source(header, common_rule)
+
+  var records = List<Record>()
+  while next_row(edit reader) {
+    row = reader.row
+    if row.size != header.size {
+      cells = row.size.with_noun("cell", "cells")
+      fail BadFile { reason: "line {reader.line} has {cells}, and the header has {header.size}" }
+    }
+
+    rule = match source {
+      :column(column) => row[column]
+      :option(text_of_rule) => text_of_rule
+    }
+
+    records.push(Record {
+      line: reader.line,
+      id: row[id_column],
+      trigger: row[trigger_column],
+      rule,
+    })
+  }
+
+  records
+}
+
+pub fn Record.cutoff(self, fiscal: Calendar) -> Cutoff {
+  rule = rules.parse(@rule) catch e { fail Refusal { reason: "{e}" } }
+  trigger = Date.parse(@trigger.trim())
+    else fail Refusal { reason: "the trigger isn't a date written as YYYY-MM-DD" }
+  cutoffs.place(fiscal, rule, trigger) catch e { fail Refusal { reason: e.message } }
+}
+
+const report_header: List<Text> = [
+  "id", "trigger", "rule", "cutoff", "counted_from", "counted_to", "notes", "refused",
+]
+
+fn cutoff_cells(cutoff: Cutoff) -> List<Text> {
+  ["{cutoff.date}", "{cutoff.counted_from}", "{cutoff.counted_to}", cutoff.notes().join("; "), ""]
+}
+
+fn refusal_cells(refusal: Refusal) -> List<Text> { ["", "", "", "", refusal.reason] }
+
+// Passes the report to `add`, a row at a time. It also tells `on_refusal` of each refused record.
+pub fn write_report<E>(
+  fiscal: Calendar,
+  records: [Record],
+  add: fn([u8]) fails E,
+  on_refusal: fn(Record, Refusal),
+) {
+  var writer = csv.Writer.for_people(',', line_ending: :lf)
+  writer.write_row(report_header)
+  add(writer.take_text())
+
+  for record in records {
+    outcome = cutoff_cells(record.cutoff(fiscal)) catch refusal {
+      on_refusal(record, refusal)
+      refusal_cells(refusal)
+    }
+
+    for cell in [record.id, record.trigger, record.rule] { writer.write_cell(cell) }
+    for cell in outcome { writer.write_cell(cell) }
+    add(writer.take_text())
+  }
+}

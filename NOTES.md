@@ -2,13 +2,13 @@
 
 ## Open questions
 - **Which quarter is "the fiscal quarter after termination"?** It could be the one that the termination falls in, whose close comes after it, or the next one. We take the next one, which keeps records longer. "The fiscal quarter of termination" gives the other.
-- **Does the transition year count as one of the seven?** The spec calls it a fiscal year, so it counts, and the calendar-year minimum makes up the shortfall. That minimum runs from the trigger, so a cutoff can be less than seven calendar years after the *year end* that it was counted from. If the law counts from the year end, this has to change.
+- **Does the transition year count as one of the seven?** If it did, the calendar-year minimum alone would let "quarter close plus three" end about two and a half years after that close. So we also need 52 weeks for each year between the two closes, and go on to a later close if there aren't. That can keep a record up to a year longer than the owner may have meant.
 - **When the fiscal close is too early, is the cutoff the minimum itself, or the next close?** We take the minimum itself. The next close could add a whole year to make up for one day.
 - **Are there units other than years?** The spec's examples and its minimum are all in years, so "plus three" means three years, and "plus 18 months" is refused.
 
 ## What must always hold
 1. A cutoff is never earlier than the same number of ordinary calendar years after the trigger.
-2. A cutoff is never earlier than the close of the fiscal period that the rule counts to, and is later only as far as rule 1 needs.
+2. A transition year never shortens retention: a cutoff is at least 52 weeks for each year after the close that it's counted from. It's later than the close that it's counted to only as far as rule 1 needs.
 3. Each fiscal year starts the day after the previous one ends, and lasts 52 weeks, 53 weeks or the declared transition length.
 4. A rule with an unknown unit or period name is refused, not guessed.
 5. The same rule and trigger always give the same cutoff, on the same calendar.

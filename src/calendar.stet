@@ -4,7 +4,7 @@
 import time { Date }
 import ./settings { Settings }
 
-const days_in_52_weeks = 364
+pub const days_in_52_weeks = 364
 const days_in_53_weeks = 371
 
 // A fiscal year's place in the calendar, where the first year is 0.

@@ -1,13 +1,14 @@
 // Places a rule's cutoff for a trigger date.
 
 import time { Date }
-import ./calendar { Calendar, Fiscal, FiscalYear, Period, YearIndex }
+import ./calendar { Calendar, Fiscal, FiscalYear, Period, YearIndex, days_in_52_weeks }
 import ./rules { Rule, Years }
 
 pub data Cutoff {
   date: Date,  // The last day on which the record has to be kept.
   counted_from: Period,
   counted_to: Period,
+  is_extended: Bool,  // The count went on to a later period, to make up for a transition year.
   // The 53-week and transition years whose ends were passed between the trigger and the close.
   unusual_years: List<FiscalYear>,
 }
@@ -40,6 +41,16 @@ fn period_after(fiscal: Calendar, period: Period) -> Period? {
   fiscal.period_containing(period.kind, try period.last_day.plus_days(1))
 }
 
+// Finds the same period this many fiscal years later. If a transition year leaves that short of 52
+// weeks for each year, it finds the first period that isn't short, and also returns true.
+fn count_years(fiscal: Calendar, from: Period, years: Years) -> (Period, Bool)? {
+  same = try fiscal.period_at(from.kind, try YearIndex.of(from.year.index + years), from.number)
+  earliest = try from.last_day.plus_days(years * days_in_52_weeks)
+  if same.last_day >= earliest { return (same, false) }
+
+  (try fiscal.period_containing(from.kind, earliest), true)
+}
+
 // A 53rd week comes at the end of its year, and so does a transition year's shortfall. So a year
 // only moves a close that's on or after its last day.
 fn moves_close(year: FiscalYear, close: Date) -> Bool {
@@ -49,13 +60,16 @@ fn moves_close(year: FiscalYear, close: Date) -> Bool {
 pub fn place(fiscal: Calendar, rule: Rule, trigger: Date) -> Cutoff uses Fiscal {
   // Whatever the C calendar answers, retention isn't shortened.
   claim if succeeds { has_served(trigger, rule.years, result.date) }
+  claim if succeeds { result.date >= result.counted_to.last_day }
   claim if succeeds {
+    time.days_between(result.counted_from.last_day, result.date) >= rule.years * 52 * 7
+  }
+
+  claim if succeeds and not result.is_extended {
     result.counted_to.year.index == result.counted_from.year.index + rule.years
   }
 
-  claim if succeeds { result.date >= result.counted_to.last_day }
-
-  // Nor is a record kept any longer than those need.
+  // A record is only kept past the close for as long as the calendar years need.
   claim if succeeds {
     every date: Date {
       if has_served(trigger, rule.years, date) and date >= result.counted_to.last_day {
@@ -70,17 +84,17 @@ pub fn place(fiscal: Calendar, rule: Rule, trigger: Date) -> Cutoff uses Fiscal 
     :next_period => period_after(fiscal, own_period) else fail OutOfRange.cutoff
   }
 
-  last_year = YearIndex.of(counted_from.year.index + rule.years) else fail OutOfRange.cutoff
-  counted_to =
-    fiscal.period_at(rule.period, last_year, counted_from.number) else fail OutOfRange.cutoff
+  (counted_to, is_extended) =
+    count_years(fiscal, counted_from, rule.years) else fail OutOfRange.cutoff
   close = counted_to.last_day
   minimum = anniversary(trigger, rule.years) else fail OutOfRange.cutoff
 
-  years = fiscal.years(own_period.year.index, last_year)
+  years = fiscal.years(own_period.year.index, counted_to.year.index)
   Cutoff {
     date: if close < minimum { minimum } else { close },
     counted_from,
     counted_to,
+    is_extended,
     unusual_years: years.filter(year => moves_close(year, close)),
   }
 }
@@ -94,6 +108,10 @@ pub fn Cutoff.notes(self) -> List<Text> {
       "{year.name()} has 53 weeks"
     }
   })
+
+  if @is_extended {
+    notes.push("counted to a later close to make up for the transition")
+  }
 
   extra_days = time.days_between(@counted_to.last_day, @date)
   if extra_days > 0 {

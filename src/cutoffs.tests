@@ -29,10 +29,21 @@ test "a 53-week year gets no note if the close comes before its extra week" {
     == "2024-02-03; FY2023/4; FY2024/4; FY2024 has 53 weeks"
 }
 
+const transition_note = "TY2018 is a transition year of 147 days"
+const made_up = "{transition_note}; counted to a later close to make up for the transition"
+
 test "a transition year doesn't shorten retention" {
   expect outcome(mover, "fiscal year end plus 2", "2016-12-01")
-    == "2018-12-01; FY2017/1; TY2018/1; FY2018 has 53 weeks; TY2018 is a transition year of 147 days; "
-      + "kept 154 days past the fiscal close to make full calendar years"
+    == "2019-06-29; FY2017/1; FY2019/1; FY2018 has 53 weeks; {made_up}"
+  expect outcome(mover, "close of the fiscal quarter after termination plus three", "2017-09-12")
+    == "2021-03-27; FY2018/4; FY2021/3; FY2018 has 53 weeks; {made_up}"
+}
+
+test "a trigger inside the transition year" {
+  expect outcome(mover, "fiscal year end plus 3", "2018-03-01")
+    == "2021-06-26; TY2018/1; FY2021/1; {transition_note}"
+  expect outcome(mover, "fiscal quarter end plus 3", "2018-03-01")
+    == "2021-06-26; TY2018/1; FY2021/4; {made_up}"
 }
 
 test "52-week years don't shorten it either" {
@@ -63,7 +74,7 @@ test "dates at the ends of the calendar" {
   expect outcome(retailer, "end of the fiscal year after expiry plus 0", "9999-01-30") fails :cutoff
 }
 
-// The plain model lists every close of the first twelve years, and asks the C calendar nothing.
+// The plain model lists every close of the first fourteen years, and asks the C calendar nothing.
 data Close { year: Int, number: Int, date: Date }
 
 table plain_weeks(kind: PeriodKind) -> List<Int> {
@@ -74,10 +85,10 @@ table plain_weeks(kind: PeriodKind) -> List<Int> {
 
 // The day before the calendar starts, and then each year's last day.
 fn plain_year_ends(company: Settings) -> List<Date> {
-  old_ends = List.filled_by(13, n => plain_year_end(company.year_end, company.first_year - 1 + n))
+  old_ends = List.filled_by(15, n => plain_year_end(company.year_end, company.first_year - 1 + n))
   transition = company.transition else return old_ends
   new_ends =
-    List.filled_by(13, n => plain_year_end(transition.new_year_end, company.first_year + n))
+    List.filled_by(15, n => plain_year_end(transition.new_year_end, company.first_year + n))
   old_ends.filter(end => end < transition.first_day)
     + new_ends.filter(end => end >= transition.first_day)
 }
@@ -100,8 +111,12 @@ fn plain_closes(year_ends: [Date], kind: PeriodKind) -> List<Close> {
 fn plain_cutoff(closes: [Close], rule: Rule, trigger: Date) -> Date {
   ahead = closes.filter(close => close.date >= trigger)
   from = ahead[if rule.start is :next_period { 1 } else { 0 }]
-  to = closes.last_where(
+  same = closes.last_where(
     close => close.year == from.year + rule.years and close.number <= from.number
+  ) else panic("the model has enough years")
+  to = closes.first_where(
+    close => close.date >= same.date
+      and time.days_between(from.date, close.date) / 7 >= 52 * rule.years
   ) else panic("the model has enough years")
 
   var date = to.date

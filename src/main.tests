@@ -13,12 +13,13 @@ fn failure(exit_code: u8, message: Str) -> CommandResult {
 
 test "one rule and trigger" with scenarios {
   stdout = """
-    Cutoff:       2023-12-01
+    Cutoff:       2024-06-29
     Counted from: FY2017 (2016-01-31 to 2017-01-28)
-    Counted to:   FY2023 (2022-06-26 to 2023-06-24)
+    Counted to:   FY2024 (2023-06-25 to 2024-06-29)
     Note:         FY2018 has 53 weeks
     Note:         TY2018 is a transition year of 147 days
-    Note:         kept 160 days past the fiscal close to make full calendar years
+    Note:         FY2024 has 53 weeks
+    Note:         counted to a later close to make up for the transition
 
     """
   with_tool(() => {

@@ -2,7 +2,7 @@
 
 ## Open questions
 - **Which quarter is "the fiscal quarter after termination"?** It could be the one that the termination falls in, whose close comes after it, or the next one. We take the next one, which keeps records longer. "The fiscal quarter of termination" gives the other.
-- **Does the transition year count as one of the seven?** If it did, the calendar-year minimum alone would let "quarter close plus three" end about two and a half years after that close. So we also need 52 weeks for each year between the two closes, and go on to a later close if there aren't. That can keep a record up to a year longer than the owner may have meant.
+- **Does the transition year count as one of the seven?** If it did, the calendar-year minimum alone would let "quarter close plus three" end about two and a half years after that close. So the two closes also have to be 52 weeks apart for each year, plus any 53rd weeks, and we go on to a later close if they aren't. That can keep a record up to a year longer than the owner may have meant.
 - **When the fiscal close is too early, is the cutoff the minimum itself, or the next close?** We take the minimum itself. The next close could add a whole year to make up for one day.
 - **Are there units other than years?** The spec's examples and its minimum are all in years, so "plus three" means three years, and "plus 18 months" is refused.
 

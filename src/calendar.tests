@@ -126,3 +126,15 @@ test "an answer with a gap or an overlap between two years is stopped" {
   is_accepted = tasks.isolated(() => fiscal.years(0, 1).size == 2) catch _ { false }
   expect is_accepted == (slip == 0)
 }
+
+test "a year whose length wasn't declared is stopped" {
+  var years = open(mover).years(0, 18)
+  slip = each(-7, 0, 1)
+  years[18].last_day = shifted(years[18].last_day, slip)
+  company = each(mover, retailer)
+  Fiscal.year_count.answer_next(19)
+  Fiscal.years.answer_next(years)
+  sim.allow_panics(1)
+  is_accepted = tasks.isolated(() => open(company).year_count() > 0) catch _ { false }
+  expect is_accepted == (slip == 0 and company == mover)
+}

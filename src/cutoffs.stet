@@ -41,11 +41,17 @@ fn period_after(fiscal: Calendar, period: Period) -> Period? {
   fiscal.period_containing(period.kind, try period.last_day.plus_days(1))
 }
 
-// Finds the same period this many fiscal years later. If a transition year leaves that short of 52
-// weeks for each year, it finds the first period that isn't short, and also returns true.
+// Finds the same period this many fiscal years later. If a transition year leaves that short of
+// full years, it finds the first period that isn't short, and also returns true.
 fn count_years(fiscal: Calendar, from: Period, years: Years) -> (Period, Bool)? {
   same = try fiscal.period_at(from.kind, try YearIndex.of(from.year.index + years), from.number)
-  earliest = try from.last_day.plus_days(years * days_in_52_weeks)
+
+  // The 53rd weeks are owed as well, or enough of them would hide a transition's shortfall.
+  extra_weeks = fiscal.years(from.year.index, same.year.index).count(year => {
+    year.has_53_weeks() and from.last_day < year.last_day <= same.last_day
+  })
+
+  earliest = try from.last_day.plus_days(years * days_in_52_weeks + extra_weeks * 7)
   if same.last_day >= earliest { return (same, false) }
 
   (try fiscal.period_containing(from.kind, earliest), true)

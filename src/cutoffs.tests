@@ -39,6 +39,11 @@ test "a transition year doesn't shorten retention" {
     == "2021-03-27; FY2018/4; FY2021/3; FY2018 has 53 weeks; {made_up}"
 }
 
+test "the 53rd weeks of a long rule don't hide the transition" {
+  expect outcome(mover, "fiscal year end plus 200", "2016-02-01")
+    .starts_with("2217-06-28; FY2017/1; FY2217/1; ")
+}
+
 test "a trigger inside the transition year" {
   expect outcome(mover, "fiscal year end plus 3", "2018-03-01")
     == "2021-06-26; TY2018/1; FY2021/1; {transition_note}"
@@ -75,7 +80,7 @@ test "dates at the ends of the calendar" {
 }
 
 // The plain model lists every close of the first fourteen years, and asks the C calendar nothing.
-data Close { year: Int, number: Int, date: Date }
+data Close { year: Int, number: Int, date: Date, ends_week_53: Bool }
 
 table plain_weeks(kind: PeriodKind) -> List<Int> {
   :year    => [52]
@@ -100,7 +105,14 @@ fn plain_closes(year_ends: [Date], kind: PeriodKind) -> List<Close> {
     for number in 1..=weeks.size {
       date = shifted(year_ends[year - 1], 7 * weeks[..number].sum())
       is_last = number == weeks.size or date >= year_ends[year]
-      closes.push(Close { year, number, date: if is_last { year_ends[year] } else { date } })
+      ends_week_53 = is_last and time.days_between(year_ends[year - 1], year_ends[year]) == 53 * 7
+      closes.push(Close {
+        year,
+        number,
+        date: if is_last { year_ends[year] } else { date },
+        ends_week_53,
+      })
+
       if is_last { break }
     }
   }
@@ -114,9 +126,10 @@ fn plain_cutoff(closes: [Close], rule: Rule, trigger: Date) -> Date {
   same = closes.last_where(
     close => close.year == from.year + rule.years and close.number <= from.number
   ) else panic("the model has enough years")
+  weeks = 52 * rule.years
+    + closes.count(close => close.ends_week_53 and from.date < close.date <= same.date)
   to = closes.first_where(
-    close => close.date >= same.date
-      and time.days_between(from.date, close.date) / 7 >= 52 * rule.years
+    close => close.date >= same.date and time.days_between(from.date, close.date) / 7 >= weeks
   ) else panic("the model has enough years")
 
   var date = to.date

@@ -13,3 +13,14 @@
 4. A rule with an unknown unit or period name is refused, not guessed.
 5. The same rule and trigger always give the same cutoff, on the same calendar.
 6. Every record in a file gets a cutoff or a reason why not. None is dropped.
+
+## Other rules
+- The 53rd week goes in the year's last month, so that quarter is 4-4-6.
+- A transition year is named like TY2018. Its quarters and months run as usual from its first day, and the last is cut short. A company can have only one.
+- A trigger on February 29 has its anniversary on March 1 in a year with no February 29.
+- A 53-week or transition year gets a note if its last day is between the trigger and the close that's counted to, inclusive. A cutoff that was moved later gets a note too.
+- The calendar ends with the last fiscal year that ends by 9999-12-31. A trigger outside it, or a count that runs past it, is refused.
+- Column names ignore capitals and surrounding spaces, and other columns are ignored. A file with a rule column can't also have `--rule`, and a blank rule is refused.
+- A CSV file with broken quoting or a row of the wrong width is refused whole, and nothing is printed.
+- In the report, a cell that a spreadsheet could run as a formula starts with `'`.
+- An unknown field in the settings is refused.

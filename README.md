@@ -44,4 +44,4 @@ Placing a cutoff can't read the clock, a file or anything else but the C calenda
 
 **Checked on every run,** before any cutoff: each fiscal year from C starts the day after the last one ends, and lasts 52 weeks, 53 weeks or the declared transition length. If not, the program stops.
 
-**Only tested:** that the C calendar's dates are right, that the right periods are chosen and the transition's whole shortfall is made up (all against a plain model), that a valid rule gets a cutoff and the same one each time, that unknown words are refused, the notes, and reading and printing records.
+**Only tested:** that the C calendar's dates are right, that the right periods are chosen and the transition's whole shortfall is made up (all against a plain model), that a valid rule gets a cutoff and the same one each time, that rules are read correctly and unknown words refused, the notes, and reading and printing records.

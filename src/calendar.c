@@ -7,7 +7,7 @@
 #include "fiscal.h"
 #include "stet.h"
 
-static fiscal_calendar *unwrap(Calendar *self) { return (fiscal_calendar *)self; }
+static fiscal_calendar *unwrap(Engine *self) { return (fiscal_calendar *)self; }
 
 static fiscal_date to_date(TimeDate date) { return (fiscal_date){date.year, date.month, date.day}; }
 
@@ -37,7 +37,7 @@ static const fiscal_kind kinds[] = {
     [PeriodKind_month] = FISCAL_MONTH,
 };
 
-static PeriodOrNone from_period(Calendar *self, PeriodKind kind, fiscal_period period) {
+static PeriodOrNone from_period(Engine *self, PeriodKind kind, fiscal_period period) {
   fiscal_year year;
   if (!fiscal_year_at(unwrap(self), period.year_index, &year)) abort();
   Period value = {
@@ -50,7 +50,7 @@ static PeriodOrNone from_period(Calendar *self, PeriodKind kind, fiscal_period p
   return (PeriodOrNone){.is_some = true, .value = value};
 }
 
-static StetOutcome calendar_Calendar_build(Settings given, StetOutcome ok(Calendar *result)) {
+static StetOutcome calendar_Engine_build(Settings given, StetOutcome ok(Engine *result)) {
   fiscal_settings settings = {given.first_year, to_year_end(given.year_end), NULL};
   fiscal_transition transition;
   if (given.transition.is_some) {
@@ -62,7 +62,7 @@ static StetOutcome calendar_Calendar_build(Settings given, StetOutcome ok(Calend
 
   fiscal_calendar *calendar;
   switch (fiscal_build(&settings, &calendar)) {
-    case FISCAL_OK: return ok((Calendar *)calendar);
+    case FISCAL_OK: return ok((Engine *)calendar);
     case FISCAL_BAD_TRANSITION_START: return fail_with_Mismatch(Mismatch_transition_start);
     case FISCAL_BAD_TRANSITION_END: return fail_with_Mismatch(Mismatch_transition_end);
     case FISCAL_NO_MEMORY: break;
@@ -70,30 +70,26 @@ static StetOutcome calendar_Calendar_build(Settings given, StetOutcome ok(Calend
   return stet_fail("there's no memory for the fiscal calendar");
 }
 
-static void calendar_free_Calendar(Calendar *self) { fiscal_free(unwrap(self)); }
+static void calendar_free_Engine(Engine *self) { fiscal_free(unwrap(self)); }
 
-static int64_t calendar_Calendar_year_count(Calendar *self) {
-  return fiscal_year_count(unwrap(self));
-}
-
-static FiscalYearList calendar_Calendar_years(Calendar *self, int64_t first, int64_t last) {
+static FiscalYearList calendar_Engine_years(Engine *self) {
   FiscalYearList years = {0};
   fiscal_year year;
-  for (int index = first; index <= last && fiscal_year_at(unwrap(self), index, &year); index++) {
+  for (int index = 0; fiscal_year_at(unwrap(self), index, &year); index++) {
     stet_push(&years, from_year(index, year));
   }
   return years;
 }
 
-static PeriodOrNone calendar_Calendar_period_containing(Calendar *self, PeriodKind kind,
-                                                        TimeDate date) {
+static PeriodOrNone calendar_Engine_period_containing(Engine *self, PeriodKind kind,
+                                                      TimeDate date) {
   fiscal_period period;
   bool is_found = fiscal_period_containing(unwrap(self), kinds[kind], to_date(date), &period);
   return is_found ? from_period(self, kind, period) : (PeriodOrNone){0};
 }
 
-static PeriodOrNone calendar_Calendar_period_at(Calendar *self, PeriodKind kind, int64_t year,
-                                                int64_t number) {
+static PeriodOrNone calendar_Engine_period_at(Engine *self, PeriodKind kind, int64_t year,
+                                              int64_t number) {
   fiscal_period period;
   bool is_found = fiscal_period_at(unwrap(self), kinds[kind], year, number, &period);
   return is_found ? from_period(self, kind, period) : (PeriodOrNone){0};

@@ -68,28 +68,21 @@ pub table Mismatch | message: Str {
   transition_end   | "the transition's last day has to be a year end under new_year_end"
 }
 
-pub foreign type Calendar
+// The calendar as C holds it, unchecked. Other modules get a Calendar in its place.
+pub foreign type Engine
 
 pub port Fiscal {
-  // Call `open`, which also checks the years.
-  Calendar.build(settings: Settings) -> Calendar fails Mismatch
+  Engine.build(settings: Settings) -> Engine fails Mismatch
 
-  Calendar.year_count(self) readonly -> Size
-    guarded claim result >= 1
-
-  // Lists the years from `first` to `last`, which both have to be in the calendar.
-  Calendar.years(self, first: YearIndex, last: YearIndex) readonly -> List<FiscalYear>
-    guarded claim result.size == last - first + 1
-    guarded claim every i in 0..result.size { result[i].index == first + i }
+  Engine.years(self) readonly -> List<FiscalYear>
+    guarded claim result.size >= 1
+    guarded claim every i in 0..result.size { result[i].index == i }
     guarded claim every i in 1..result.size { result[i].follows(result[i - 1]) }
 
-  // Returns none if the date is outside the calendar.
-  Calendar.period_containing(self, kind: PeriodKind, date: Date) readonly -> Period?
+  Engine.period_containing(self, kind: PeriodKind, date: Date) readonly -> Period?
     guarded claim if result is some(period) { period.first_day <= date <= period.last_day }
 
-  // A transition year that's too short to have this period gives its last one. Returns none if the
-  // year is past the end of the calendar.
-  Calendar.period_at(self, kind: PeriodKind, year: YearIndex, number: PeriodNumber) readonly
+  Engine.period_at(self, kind: PeriodKind, year: YearIndex, number: PeriodNumber) readonly
     -> Period?
     guarded claim if result is some(period) { period.year.index == year }
     guarded claim if result is some(period) {
@@ -98,14 +91,53 @@ pub port Fiscal {
     }
 }
 
+// A calendar whose years have all been checked. Only `open` makes one.
+pub type Calendar {
+  engine: Engine,
+  pub readonly settings: Settings,
+  pub readonly years: List<FiscalYear>,
+}
+  claim @years.size >= 1
+  claim every i in 0..@years.size { @years[i].index == i }
+  claim every i in 1..@years.size {
+    time.days_between(@years[i - 1].last_day, @years[i].first_day) == 1
+  }
+  claim every year in @years { has_declared_length(year, @settings) }
+
+// The spec's rule for a year's length, written apart from the code that checks it.
+pub spec fn has_declared_length(year: FiscalYear, settings: Settings) -> Bool {
+  days = time.days_between(year.first_day, year.last_day) + 1
+  if not year.is_transition { return days == 52 * 7 or days == 53 * 7 }
+  settings.transition is some(declared)
+    and year.first_day == declared.first_day
+    and days == declared.days
+}
+
 // Builds the calendar, and checks every one of its years before any cutoff is placed.
 pub fn open(settings: Settings) -> Calendar {
-  calendar = Calendar.build(settings)
-  if not calendar.all_years().all(year => year.is_as_declared(settings)) {
+  claim if succeeds { result.settings == settings }
+
+  engine = Engine.build(settings)
+  years = engine.years()
+  if not years.all(year => year.is_as_declared(settings)) {
     panic("the C calendar built a year that isn't 52 weeks, 53 weeks or the declared transition")
   }
 
-  calendar
+  Calendar { engine, settings, years }
 }
 
-pub fn Calendar.all_years(self) -> List<FiscalYear> { @years(0, @year_count() - 1) }
+// Returns none if the date is outside the calendar.
+pub fn Calendar.period_containing(self, kind: PeriodKind, date: Date) -> Period? {
+  @engine.period_containing(kind, date)
+}
+
+// A transition year that's too short to have this period gives its last one. Returns none if the
+// year is past the end of the calendar.
+pub fn Calendar.period_at(
+  self,
+  kind: PeriodKind,
+  year: YearIndex,
+  number: PeriodNumber,
+) -> Period? {
+  @engine.period_at(kind, year, number)
+}

@@ -6,13 +6,13 @@ import ./settings { Transition, YearEnd }
 fn FiscalYear.summary(self) -> Text { "{@name()} {@first_day} {@last_day} {@days()}" }
 
 test "the retail calendar has its published 53-week years" {
-  long_years = open(retailer).years(1, 29).filter(year => year.has_53_weeks())
+  long_years = open(retailer).years[1..=29].filter(year => year.has_53_weeks())
   expect long_years.map(year => "{year.last_day}").join(" ")
     == "2007-02-03 2013-02-02 2018-02-03 2024-02-03 2029-02-03"
 }
 
 test "a transition year joins the old year end to the new one" {
-  expect open(mover).years(17, 19).map(year => year.summary()) == [
+  expect open(mover).years[17..=19].map(year => year.summary()) == [
     "FY2018 2017-01-29 2018-02-03 371",
     "TY2018 2018-02-04 2018-06-30 147",
     "FY2019 2018-07-01 2019-06-29 364",
@@ -22,7 +22,7 @@ test "a transition year joins the old year end to the new one" {
 test "a year that ends just after December is named for that December" {
   new_year_end = YearEnd { method: :nearest, weekday: :saturday, month: :december }
   transition = Transition { first_day: day("2020-02-02"), days: 336, new_year_end }
-  expect open(Settings { ..retailer, transition }).years(20, 21).map(year => year.summary())
+  expect open(Settings { ..retailer, transition }).years[20..=21].map(year => year.summary())
     == ["TY2020 2020-02-02 2021-01-02 336", "FY2021 2021-01-03 2022-01-01 364"]
 }
 
@@ -46,7 +46,7 @@ test "a transition can't end after 9999" {
 test "every year ends where the company's rule says" (company: Company) {
   settings = company.settings()
   var rule = company.before
-  for year in open(settings).years(0, 30) {
+  for year in open(settings).years[0..=30] {
     if year.is_transition { rule = company.after }
     expect year.is_transition == (year.index == 3 and settings.transition is not none)
     expect year.last_day == plain_year_end(rule, year.named_for)
@@ -55,7 +55,8 @@ test "every year ends where the company's rule says" (company: Company) {
 
 test "the calendar can run from the year 1 to the last that ends by 9999" {
   year_end = YearEnd { method: each(:last, :nearest), weekday: :saturday, month: :december }
-  years = open(Settings { first_year: 1, year_end, transition: none }).all_years()
+  fiscal = open(Settings { first_year: 1, year_end, transition: none })
+  years = fiscal.years
 
   // 9999 ends on a Friday, so the nearest Saturday is in 10000.
   expect years.size == if year_end.method is :last { 9999 } else { 9998 }
@@ -98,7 +99,7 @@ test "there are no periods outside the calendar" {
     == "FY2001 (2000-01-30 to 2001-02-03)"
   expect fiscal.period_containing(:year, day(each("0000-01-01", "2000-01-29", "9999-01-31")))
     is none
-  expect fiscal.period_at(:year, fiscal.year_count(), 1) is none
+  expect fiscal.period_at(:year, fiscal.years.size, 1) is none
 }
 
 test "each period starts the day after the last, and they're numbered in order" (
@@ -116,25 +117,43 @@ test "each period starts the day after the last, and they're numbered in order" 
   }
 }
 
-test "an answer with a gap or an overlap between two years is stopped" {
-  var years = open(retailer).years(0, 1)
-  slip = each(-1, 0, 1)
-  years[1].first_day = shifted(years[1].first_day, slip)
-  fiscal = open(retailer)
-  Fiscal.years.answer_next(years)
+// Whether `open` makes a calendar when C says that these are its years.
+fn accepts_years(settings: Settings, years: [FiscalYear]) -> Bool {
+  Fiscal.years.answer_next(copy years)
   sim.allow_panics(1)
-  is_accepted = tasks.isolated(() => fiscal.years(0, 1).size == 2) catch _ { false }
-  expect is_accepted == (slip == 0)
+  tasks.isolated(() => open(settings).years.size == years.size) catch _ { false }
+}
+
+test "an answer with a gap or an overlap between two years is stopped" {
+  var years = copy open(retailer).years[0..=1]
+  slip = each(-1, 0, 1)
+
+  // The whole year moves, so that its length isn't what stops it.
+  years[1].first_day = shifted(years[1].first_day, slip)
+  years[1].last_day = shifted(years[1].last_day, slip)
+  expect accepts_years(retailer, years) == (slip == 0)
 }
 
 test "a year whose length wasn't declared is stopped" {
-  var years = open(mover).years(0, 18)
+  last = each(17, 18, 19)  // These have 53 weeks, the transition's length and 52 weeks.
+  var years = copy open(mover).years[0..=last]
+  slip = each(-14, -1, 0, 1, 14)
+  years[last].last_day = shifted(years[last].last_day, slip)
+  expect accepts_years(mover, years) == (slip == 0)
+}
+
+test "a transition that isn't the declared one is stopped" {
+  var years = copy open(mover).years[0..=18]
   slip = each(-7, 0, 1)
   years[18].last_day = shifted(years[18].last_day, slip)
   company = each(mover, retailer)
-  Fiscal.year_count.answer_next(19)
-  Fiscal.years.answer_next(years)
-  sim.allow_panics(1)
-  is_accepted = tasks.isolated(() => open(company).year_count() > 0) catch _ { false }
-  expect is_accepted == (slip == 0 and company == mover)
+  expect accepts_years(company, years) == (slip == 0 and company == mover)
+}
+
+test "an ordinary year in place of the declared transition is stopped" {
+  expect not accepts_years(mover, open(retailer).years[0..=18])
+}
+
+test "years that are missing or misnumbered are stopped" {
+  expect not accepts_years(retailer, open(retailer).years[1..each(1, 3)])
 }

@@ -47,7 +47,7 @@ fn count_years(fiscal: Calendar, from: Period, years: Years) -> (Period, Bool)? 
   same = try fiscal.period_at(from.kind, try YearIndex.of(from.year.index + years), from.number)
 
   // The 53rd weeks are owed as well, or enough of them would hide a transition's shortfall.
-  extra_weeks = fiscal.years(from.year.index, same.year.index).count(year => {
+  extra_weeks = fiscal.years[from.year.index..=same.year.index].count(year => {
     year.has_53_weeks() and from.last_day < year.last_day <= same.last_day
   })
 
@@ -95,7 +95,7 @@ pub fn place(fiscal: Calendar, rule: Rule, trigger: Date) -> Cutoff uses Fiscal 
   close = counted_to.last_day
   minimum = anniversary(trigger, rule.years) else fail OutOfRange.cutoff
 
-  years = fiscal.years(own_period.year.index, counted_to.year.index)
+  years = fiscal.years[own_period.year.index..=counted_to.year.index]
   Cutoff {
     date: if close < minimum { minimum } else { close },
     counted_from,

@@ -42,13 +42,41 @@ fn FiscalYear.is_as_declared(self, settings: Settings) -> Bool {
 pub type PeriodKind = year | quarter | month
 pub type PeriodNumber = Int where 1 <= it <= 12
 
+// The days in an ordinary year's first `count` periods, leaving out any 53rd week.
+fn PeriodKind.days_in_first(self, count: Int) -> Int {
+  match self {
+    :year => count * days_in_52_weeks
+    :quarter => count * 13 * 7
+    :month => (count / 3 * 13 + count % 3 * 4) * 7
+  }
+}
+
+// The last period takes in a 53rd week, and a transition year cuts its last one short.
+fn FiscalYear.days_in_first(self, kind: PeriodKind, count: PeriodNumber) -> Int {
+  usual = kind.days_in_first(count)
+  if usual == days_in_52_weeks { @days() } else { min(usual, @days()) }
+}
+
+// A period's dates follow from its kind, its year and its number. So C can't pass off a month as a
+// quarter, or one quarter as another.
 pub data Period {
   kind: PeriodKind,
   year: FiscalYear,
   number: PeriodNumber,  // Its place in its year.
   first_day: Date,
   last_day: Date,
-} where year.first_day <= first_day <= last_day <= year.last_day
+}
+  where year.first_day <= first_day <= last_day <= year.last_day
+    and kind.days_in_first(number) <= days_in_52_weeks
+    and time.days_between(year.first_day, first_day) == kind.days_in_first(number - 1)
+    and time.days_between(year.first_day, last_day) + 1 == year.days_in_first(kind, number)
+
+pub fn Period.has(self, date: Date) -> Bool { @first_day <= date <= @last_day }
+
+// Whether this is its year's period with that number, or else the last of a year that ends sooner.
+pub fn Period.stands_for(self, number: PeriodNumber) -> Bool {
+  @number == number or (@number < number and @year.is_transition and @last_day == @year.last_day)
+}
 
 Period is Shown {
   fn text(self) -> Text {
@@ -80,14 +108,12 @@ pub port Fiscal {
     guarded claim every i in 1..result.size { result[i].follows(result[i - 1]) }
 
   Engine.period_containing(self, kind: PeriodKind, date: Date) readonly -> Period?
-    guarded claim if result is some(period) { period.first_day <= date <= period.last_day }
+    guarded claim if result is some(period) { period.kind == kind and period.has(date) }
 
   Engine.period_at(self, kind: PeriodKind, year: YearIndex, number: PeriodNumber) readonly
     -> Period?
-    guarded claim if result is some(period) { period.year.index == year }
     guarded claim if result is some(period) {
-      period.number == number
-        or (period.year.is_transition and period.last_day == period.year.last_day)
+      period.kind == kind and period.year.index == year and period.stands_for(number)
     }
 }
 
@@ -126,9 +152,31 @@ pub fn open(settings: Settings) -> Calendar {
   Calendar { engine, settings, years }
 }
 
+pub fn Calendar.first_day(self) -> Date { @years[0].first_day }
+
+pub fn Calendar.last_day(self) -> Date { @years[@years.size - 1].last_day }
+
+// Whether the period's year is one of those that were checked.
+pub fn Calendar.has(self, period: Period) -> Bool {
+  period.year.index < @years.size and period.year == @years[period.year.index]
+}
+
+// Stops the program unless C's answer agrees with the years that it gave at the start.
+fn Calendar.checked(self, answer: Period?, should_exist: Bool) -> Period? {
+  agrees = if answer is some(period) { should_exist and @has(period) } else { not should_exist }
+  if not agrees {
+    panic("the C calendar gave an answer that doesn't agree with its years")
+  }
+
+  answer
+}
+
 // Returns none if the date is outside the calendar.
 pub fn Calendar.period_containing(self, kind: PeriodKind, date: Date) -> Period? {
-  @engine.period_containing(kind, date)
+  claim (result is not none) == (@first_day() <= date <= @last_day())
+  claim if result is some(period) { @has(period) and period.kind == kind and period.has(date) }
+
+  @checked(@engine.period_containing(kind, date), @first_day() <= date <= @last_day())
 }
 
 // A transition year that's too short to have this period gives its last one. Returns none if the
@@ -139,5 +187,10 @@ pub fn Calendar.period_at(
   year: YearIndex,
   number: PeriodNumber,
 ) -> Period? {
-  @engine.period_at(kind, year, number)
+  claim (result is not none) == (year < @years.size)
+  claim if result is some(period) {
+    @has(period) and period.kind == kind and period.year.index == year and period.stands_for(number)
+  }
+
+  @checked(@engine.period_at(kind, year, number), year < @years.size)
 }

@@ -157,3 +157,93 @@ test "an ordinary year in place of the declared transition is stopped" {
 test "years that are missing or misnumbered are stopped" {
   expect not accepts_years(retailer, open(retailer).years[1..each(1, 3)])
 }
+
+// Whether a calendar passes on this answer from C, when it asks for the quarter that has `date`.
+fn accepts_containing(answer: Period?, date: Str) -> Bool {
+  fiscal = open(mover)
+  Fiscal.period_containing.answer_next(answer)
+  sim.allow_panics(1)
+  tasks.isolated(() => fiscal.period_containing(:quarter, day(date)) == answer) catch _ { false }
+}
+
+// The same, when it asks for a quarter by its number.
+fn accepts_at(answer: Period?, year: YearIndex, number: PeriodNumber) -> Bool {
+  fiscal = open(mover)
+  Fiscal.period_at.answer_next(answer)
+  sim.allow_panics(1)
+  tasks.isolated(() => fiscal.period_at(:quarter, year, number) == answer) catch _ { false }
+}
+
+test "a period of another kind is stopped" {
+  kind = each(PeriodKind.all)
+  answer = open(mover).period_at(kind, 19, 1)
+  is_accepted = if each(true, false) {
+    accepts_containing(answer, "2018-07-01")
+  } else {
+    accepts_at(answer, 19, 1)
+  }
+
+  expect is_accepted == (kind is :quarter)
+}
+
+test "a period of a year that wasn't checked at the start is stopped" {
+  year = each(17, 19)  // The two companies' years are the same until the transition.
+  answer = open(retailer).period_at(:quarter, year, 1) else panic("the year is in the calendar")
+  is_accepted = if each(true, false) {
+    accepts_containing(answer, "{answer.first_day}")
+  } else {
+    accepts_at(answer, year, 1)
+  }
+
+  expect is_accepted == (year == 17)
+}
+
+test "a period other than the one that was asked for is stopped" {
+  year = each(17, 18)
+  number = each(1, 2)
+  answer = open(mover).period_at(:quarter, year, number)
+
+  // The transition's Q2 stands in for its Q3, but not for its Q1.
+  asked = each(1, 2, 3)
+  expect accepts_at(answer, 18, asked) == (year == 18 and number == min(asked, 2))
+}
+
+test "a period that doesn't have the date is stopped" {
+  date = each("2018-06-30", "2018-07-01", "2018-09-29", "2018-09-30")
+  expect accepts_containing(open(mover).period_at(:quarter, 19, 1), date)
+    == (date == "2018-07-01" or date == "2018-09-29")
+}
+
+test "C can't refuse a date that's in the calendar" {
+  date = each("2000-01-29", "2000-01-30", "9999-06-26", "9999-06-27")
+  expect accepts_containing(none, date) == (date == "2000-01-29" or date == "9999-06-27")
+}
+
+test "C can't refuse the calendar's last year" {
+  past = each(0, 1)
+  expect accepts_at(none, open(mover).years.size - 1 + past, 1) == (past == 1)
+}
+
+// C's answers are tested against their type in the same way.
+fn can_relabel(
+  period: Period,
+  kind: PeriodKind,
+  number: PeriodNumber,
+  start: Int,
+  end: Int,
+) -> Bool {
+  sim.allow_panics(1)
+  (first_day, last_day) = (shifted(period.first_day, start), shifted(period.last_day, end))
+  tasks.isolated(
+    () => Period { ..period, kind, number, first_day, last_day }.has(first_day)
+  ) catch _ {
+    false
+  }
+}
+
+test "a period can't have another kind's dates, another number's or a wrong one" {
+  quarter = open(mover).period_at(:quarter, 19, 2) else panic("the year is in the calendar")
+  (kind, number, start, end) = (each(PeriodKind.all), each(1, 2, 4), each(0, 1), each(-7, 0))
+  expect can_relabel(quarter, kind, number, start, end)
+    == (kind is :quarter and number == 2 and start == 0 and end == 0)
+}

@@ -1,7 +1,7 @@
 import sim
 import tasks
 import ./samples { Company, day, mover, plain_year_end, retailer, shifted }
-import ./settings { Transition, YearEnd }
+import ./settings { Method, Month, Transition, Weekday, YearEnd }
 
 fn FiscalYear.summary(self) -> Text { "{@name()} {@first_day} {@last_day} {@days()}" }
 
@@ -48,7 +48,8 @@ test "every year ends where the company's rule says" (company: Company) {
   var rule = company.before
   for year in open(settings).years[0..=30] {
     if year.is_transition { rule = company.after }
-    expect year.is_transition == (year.index == 3 and settings.transition is not none)
+    expect year.is_transition
+      == (year.index == company.old_years and settings.transition is not none)
     expect year.last_day == plain_year_end(rule, year.named_for)
   }
 }
@@ -63,6 +64,29 @@ test "the calendar can run from the year 1 to the last that ends by 9999" {
   for year in years[..9998] {
     expect year.last_day == plain_year_end(year_end, year.index + 1)
   }
+}
+
+// Dates and weekdays repeat every 400 years, so this tries every case of every rule.
+test "every kind of year end is right for 400 years, and none that fits is left out" {
+  year_end = YearEnd {
+    method: each(Method.all),
+    weekday: each(Weekday.all),
+    month: each(Month.all),
+  }
+
+  fiscal = open(Settings { first_year: 9599, year_end, transition: none })
+  expect fiscal.first_day() == shifted(plain_year_end(year_end, 9598), 1)
+  for year in fiscal.years {
+    expect year.named_for == 9599 + year.index
+    expect year.last_day.weekday() == Int(year_end.weekday) + 1
+
+    month = Int(year_end.month) + 1
+    month_end = Date { year: year.named_for, month, day: time.days_in_month(year.named_for, month) }
+    offset = time.days_between(month_end, year.last_day)
+    expect if year_end.method is :last { -6 <= offset <= 0 } else { -3 <= offset <= 3 }
+  }
+
+  expect plain_year_end(year_end, 9599 + fiscal.years.size - 400).year > 9999 - 400
 }
 
 fn shown(period: Period?) -> Text {

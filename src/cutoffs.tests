@@ -1,6 +1,7 @@
 import ./calendar { PeriodKind }
-import ./samples { Company, day, mover, plain_year_end, retailer, shifted }
-import ./settings { Settings }
+import ./model
+import ./samples { Company, day, mover, retailer, shifted }
+import ./settings { Settings, YearEnd }
 
 // The cutoff, the periods' names and the notes, on one line.
 fn outcome(company: Settings, rule: Str, trigger: Str) -> Text {
@@ -79,84 +80,77 @@ test "dates at the ends of the calendar" {
   expect outcome(retailer, "end of the fiscal year after expiry plus 0", "9999-01-30") fails :cutoff
 }
 
-// The plain model lists every close of the first fourteen years, and asks the C calendar nothing.
-data Close { year: Int, number: Int, date: Date, ends_week_53: Bool }
-
-table plain_weeks(kind: PeriodKind) -> List<Int> {
-  :year    => [52]
-  :quarter => [13, 13, 13, 13]
-  :month   => [4, 4, 5, 4, 4, 5, 4, 4, 5, 4, 4, 5]
+test "a close in 9999 is refused if the calendar years run past it" {
+  year_end = YearEnd { method: :nearest, weekday: :friday, month: :december }
+  company = Settings { first_year: 9990, year_end, transition: none }
+  expect outcome(company, "fiscal year end plus 2", "9997-12-31")
+    == "9999-12-31; FY9997/1; FY9999/1"
+  expect outcome(company, "fiscal year end plus 2", "9998-01-01") fails :cutoff
 }
 
-// The day before the calendar starts, and then each year's last day.
-fn plain_year_ends(company: Settings) -> List<Date> {
-  old_ends = List.filled_by(15, n => plain_year_end(company.year_end, company.first_year - 1 + n))
-  transition = company.transition else return old_ends
-  new_ends =
-    List.filled_by(15, n => plain_year_end(transition.new_year_end, company.first_year + n))
-  old_ends.filter(end => end < transition.first_day)
-    + new_ends.filter(end => end >= transition.first_day)
+// All that a user is told of a cutoff.
+fn Cutoff.answer(self) -> model.Answer {
+  model.Answer { date: @date, from: "{@counted_from}", to: "{@counted_to}", notes: @notes() }
 }
 
-fn plain_closes(year_ends: [Date], kind: PeriodKind) -> List<Close> {
-  var closes = List<Close>()
-  weeks = plain_weeks(kind)
-  for year in 1..year_ends.size {
-    for number in 1..=weeks.size {
-      date = shifted(year_ends[year - 1], 7 * weeks[..number].sum())
-      is_last = number == weeks.size or date >= year_ends[year]
-      ends_week_53 = is_last and time.days_between(year_ends[year - 1], year_ends[year]) == 53 * 7
-      closes.push(Close {
-        year,
-        number,
-        date: if is_last { year_ends[year] } else { date },
-        ends_week_53,
-      })
-
-      if is_last { break }
+// Tries both sides of each close in the calendar's first years.
+fn compare_with_model(company: Settings, rule: Rule, first_years: Int) {
+  fiscal = calendar.open(company)
+  closes = model.closes(company, rule.period, first_years + rule.years + 4)
+  for close in closes.filter(close => close.year <= first_years) {
+    for trigger in [close.date, shifted(close.date, 1)] {
+      expect place(fiscal, rule, trigger).answer() == model.answer(closes, rule, trigger)
     }
   }
-
-  closes
-}
-
-fn plain_cutoff(closes: [Close], rule: Rule, trigger: Date) -> Date {
-  ahead = closes.filter(close => close.date >= trigger)
-  from = ahead[if rule.start is :next_period { 1 } else { 0 }]
-  same = closes.last_where(
-    close => close.year == from.year + rule.years and close.number <= from.number
-  ) else panic("the model has enough years")
-  weeks = 52 * rule.years
-    + closes.count(close => close.ends_week_53 and from.date < close.date <= same.date)
-  to = closes.first_where(
-    close => close.date >= same.date and time.days_between(from.date, close.date) / 7 >= weeks
-  ) else panic("the model has enough years")
-
-  var date = to.date
-  while (date.year - rule.years, date.month, date.day)
-      < (Int(trigger.year), trigger.month, trigger.day) {
-    date = shifted(date, 1)
-  }
-
-  date
 }
 
 type FewYears = Int where 0 <= it <= 5
 
-test "matches the plain model on both sides of each close" (
+test "the date, periods and notes match the plain model" (
   company: Company,
   period: PeriodKind,
   start: rules.Start,
   years: FewYears,
 ) {
-  fiscal = calendar.open(company.settings())
-  rule = Rule { period, start, years }
-  closes = plain_closes(plain_year_ends(company.settings()), period)
-  for close in closes.filter(close => close.year <= 5) {
-    for trigger in [close.date, shifted(close.date, 1)] {
-      expect place(fiscal, rule, trigger).date == plain_cutoff(closes, rule, trigger)
+  compare_with_model(company.settings(), Rule { period, start, years }, 5)
+}
+
+test "long rules match the plain model" {
+  rule = Rule {
+    period: each(PeriodKind.all),
+    start: each(rules.Start.all),
+    years: each(7, 30, 200),
+  }
+
+  compare_with_model(Settings { ..mover, first_year: 2016 }, rule, 4)
+}
+
+// Generated companies seldom have a transition that ends on or beside a close.
+test "transitions of awkward lengths match the plain model" {
+  company = mover_by(each(1, 27, 28, 29, 84, 90, 91, 92, 273, 363))
+  for period in PeriodKind.all {
+    for start in rules.Start.all {
+      for years in 0..=2 {
+        compare_with_model(company, Rule { period, start, years }, 3)
+      }
     }
   }
+}
+
+// A company with a transition of this length, after its second year.
+fn mover_by(days: Int) -> Settings {
+  for month in settings.Month.all {
+    for weekday in settings.Weekday.all {
+      for new_weekday in settings.Weekday.all {
+        after = YearEnd { method: :nearest, weekday: new_weekday, month }
+        before = YearEnd { ..retailer.year_end, weekday }
+        company = Company { first_year: 2090, old_years: 2, before, after }.settings()
+        if company.transition?.days == days { return company }
+      }
+    }
+  }
+
+  panic("some company has a transition of {days} days")
 }
 
 test "a later trigger never gives an earlier cutoff, and asking again gives the same one" {

@@ -40,13 +40,16 @@ pub fn plain_year_end(rule: YearEnd, year: Int) -> Date {
 // The years around 2100 include a century that isn't a leap year.
 pub type SampleYear = Int where 2085 <= it <= 2105
 
-// A company whose year end moves from `before` to `after`, three years into its calendar. It has no
+pub type OldYears = Int where 0 <= it <= 3
+
+// A company whose year end moves from `before` to `after`, a few years into its calendar. It has no
 // transition if the two are a whole year apart.
-pub data Company { first_year: SampleYear, before: YearEnd, after: YearEnd }
+pub data Company { first_year: SampleYear, old_years: OldYears, before: YearEnd, after: YearEnd }
 
 pub fn Company.settings(self) -> Settings {
-  old_end = plain_year_end(@before, @first_year + 2)
-  gaps = [1, 2, 3, 4].map(n => time.days_between(old_end, plain_year_end(@after, @first_year + n)))
+  year = @first_year + @old_years - 1
+  old_end = plain_year_end(@before, year)
+  gaps = [-1, 0, 1, 2].map(n => time.days_between(old_end, plain_year_end(@after, year + n)))
   transition = gaps.first_where(days => 1 <= days <= 363).map(days => {
     Transition { first_day: shifted(old_end, 1), days, new_year_end: @after }
   })

@@ -1,6 +1,8 @@
 // The company's fiscal calendar. It's kept by the C module in c/, which calendar.c connects to this
 // port. Nothing is proved about C, so its answers are checked here as they arrive.
 
+part proofs/calendar
+
 import time { Date }
 import ./settings { Settings }
 
@@ -193,4 +195,30 @@ pub fn Calendar.period_at(
   }
 
   @checked(@engine.period_at(kind, year, number), year < @years.size)
+}
+
+// Returns none if the calendar ends with this period.
+pub fn Calendar.period_after(self, period: Period) -> Period? {
+  proved require @has(period)
+  claim (result is none) == (period.last_day == @last_day())
+  claim if result is some(next) {
+    @has(next)
+      and next.kind == period.kind
+      and period.last_day < next.first_day
+      and time.days_between(period.last_day, next.first_day) == 1
+  }
+
+  proof is_inside(self, period)
+  proof dates_in_order(period.last_day, @last_day())
+  next_day = try period.last_day.plus_days(1)
+  proof time.date_round_trip_from_day(period.last_day.day_number() + 1)
+  prove time.days_between(period.last_day, next_day) == 1
+  proof dates_in_order(period.last_day, next_day)
+  proof dates_in_order(next_day, @last_day())
+
+  next = try @period_containing(period.kind, next_day)
+  proof periods_apart(self, period, next)
+  proof dates_in_order(period.last_day, next.first_day)
+  proof dates_in_order(next.first_day, next_day)
+  next
 }

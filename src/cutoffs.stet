@@ -37,8 +37,18 @@ fn anniversary(trigger: Date, years: Years) -> Date? {
   Date.of(year, trigger.month, trigger.day) else Date.of(year, 3, 1)
 }
 
-fn period_after(fiscal: Calendar, period: Period) -> Period? {
-  fiscal.period_containing(period.kind, try period.last_day.plus_days(1))
+// Whether `from` is the period that the rule counts from: the one that the trigger is in, or with
+// "after", the one that starts on the day after that one closes.
+spec fn is_start(fiscal: Calendar, rule: Rule, trigger: Date, from: Period) -> Bool {
+  fiscal.has(from) and from.kind == rule.period and match rule.start {
+    :own_period => from.first_day <= trigger <= from.last_day
+    :next_period => any own: Period {
+      fiscal.has(own)
+        and own.kind == rule.period
+        and own.first_day <= trigger <= own.last_day
+        and time.days_between(own.last_day, from.first_day) == 1
+    }
+  }
 }
 
 // Finds the same period this many fiscal years later. If a transition year leaves that short of
@@ -64,6 +74,12 @@ fn moves_close(year: FiscalYear, close: Date) -> Bool {
 }
 
 pub fn place(fiscal: Calendar, rule: Rule, trigger: Date) -> Cutoff uses Fiscal {
+  claim (fails OutOfRange.trigger) == (trigger < fiscal.first_day() or trigger > fiscal.last_day())
+  claim if succeeds { is_start(fiscal, rule, trigger, result.counted_from) }
+
+  // With "after", no day up to the trigger counts toward the years.
+  claim if succeeds and rule.start is :next_period { result.counted_from.first_day > trigger }
+
   // Whatever the C calendar answers, retention isn't shortened.
   claim if succeeds { has_served(trigger, rule.years, result.date) }
   claim if succeeds { result.date >= result.counted_to.last_day }
@@ -87,7 +103,7 @@ pub fn place(fiscal: Calendar, rule: Rule, trigger: Date) -> Cutoff uses Fiscal 
   own_period = fiscal.period_containing(rule.period, trigger) else fail OutOfRange.trigger
   counted_from = match rule.start {
     :own_period => own_period
-    :next_period => period_after(fiscal, own_period) else fail OutOfRange.cutoff
+    :next_period => fiscal.period_after(own_period) else fail OutOfRange.cutoff
   }
 
   (counted_to, is_extended) =

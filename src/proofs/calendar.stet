@@ -1,0 +1,54 @@
+// Facts about every checked calendar, for the proofs about cutoffs.
+part of calendar
+
+// Dates compare by year, month and day, and that agrees with counting the days between them.
+pub proof fn dates_in_order(a: Date, b: Date) {
+  claim (a < b) == (time.days_between(a, b) > 0)
+  claim (a <= b) == (time.days_between(a, b) >= 0)
+  claim (a == b) == (time.days_between(a, b) == 0)
+
+  time.epoch_day_is_monotonic(a, b)
+  time.epoch_day_is_monotonic(b, a)
+}
+
+pub proof fn years_in_order(fiscal: Calendar, early: Int, late: Int) {
+  require 0 <= early < late < fiscal.years.size
+  claim time.days_between(fiscal.years[early].last_day, fiscal.years[late].first_day) >= 1
+  decreases late
+
+  if early + 1 < late { years_in_order(fiscal, early, late - 1) }
+}
+
+pub proof fn is_inside(fiscal: Calendar, period: Period) {
+  require fiscal.has(period)
+  claim fiscal.first_day() <= period.first_day and period.last_day <= fiscal.last_day()
+
+  at = period.year.index
+  if at > 0 { years_in_order(fiscal, 0, at) }
+  if at < fiscal.years.size - 1 { years_in_order(fiscal, at, fiscal.years.size - 1) }
+  dates_in_order(fiscal.first_day(), period.year.first_day)
+  dates_in_order(period.year.last_day, fiscal.last_day())
+}
+
+// Two periods of one kind share no day, and come in the order of their years and numbers.
+pub proof fn periods_in_order(fiscal: Calendar, a: Period, b: Period) {
+  require fiscal.has(a), fiscal.has(b), a.kind == b.kind
+  claim if (a.year.index, a.number) == (b.year.index, b.number) { a == b }
+  claim if a.year.index < b.year.index or (a.year.index == b.year.index and a.number < b.number) {
+    a.last_day < b.first_day
+  }
+
+  if a.year.index < b.year.index { years_in_order(fiscal, a.year.index, b.year.index) }
+  dates_in_order(a.year.last_day, b.year.first_day)
+  dates_in_order(a.last_day, b.first_day)
+  dates_in_order(a.first_day, b.first_day)
+  dates_in_order(a.last_day, b.last_day)
+}
+
+pub proof fn periods_apart(fiscal: Calendar, a: Period, b: Period) {
+  require fiscal.has(a), fiscal.has(b), a.kind == b.kind
+  claim a == b or a.last_day < b.first_day or b.last_day < a.first_day
+
+  periods_in_order(fiscal, a, b)
+  periods_in_order(fiscal, b, a)
+}

@@ -1,5 +1,7 @@
 // Places a rule's cutoff for a trigger date.
 
+part proofs/cutoffs
+
 import time { Date }
 import ./calendar { Calendar, Fiscal, FiscalYear, Period, YearIndex, days_in_52_weeks }
 import ./rules { Rule, Years }
@@ -51,20 +53,70 @@ spec fn is_start(fiscal: Calendar, rule: Rule, trigger: Date, from: Period) -> B
   }
 }
 
+// Whether `same` is the same period as `from`, this many fiscal years later. In a transition year
+// that's too short to have that period, it's the last one.
+spec fn is_same_period(fiscal: Calendar, from: Period, years: Int, same: Period) -> Bool {
+  fiscal.has(same)
+    and same.kind == from.kind
+    and same.year.index == from.year.index + years
+    and (same.number == from.number
+      or (same.number < from.number and same.last_day == same.year.last_day))
+}
+
+// The 53rd weeks that come after one period's close, up to the other's.
+spec fn extra_weeks(years: [FiscalYear], from: Period, to: Period) -> Int {
+  years.count(year => {
+    time.days_between(year.first_day, year.last_day) + 1 == 53 * 7
+      and from.last_day < year.last_day <= to.last_day
+  })
+}
+
+// Whether `to` is where a count of years ends. The count is owed 52 weeks for each year, and the
+// 53rd weeks up to the same period. It ends at that period if that's enough, and otherwise at the
+// first close that is.
+spec fn is_end(fiscal: Calendar, from: Period, years: Int, to: Period, is_extended: Bool) -> Bool {
+  any same: Period {
+    owed = (years * 52 + extra_weeks(fiscal.years, from, same)) * 7
+    is_same_period(fiscal, from, years, same)
+      and fiscal.has(to)
+      and to.kind == from.kind
+      and time.days_between(from.last_day, to.last_day) >= owed
+      and is_extended == (time.days_between(from.last_day, same.last_day) < owed)
+      and if is_extended {
+        time.days_between(from.last_day, to.first_day) <= owed
+      } else {
+        to == same
+      }
+  }
+}
+
 // Finds the same period this many fiscal years later. If a transition year leaves that short of
 // full years, it finds the first period that isn't short, and also returns true.
 fn count_years(fiscal: Calendar, from: Period, years: Years) -> (Period, Bool)? {
+  proved require fiscal.has(from)
+  claim if result is some((to, is_extended)) { is_end(fiscal, from, years, to, is_extended) }
+
   same = try fiscal.period_at(from.kind, try YearIndex.of(from.year.index + years), from.number)
 
   // The 53rd weeks are owed as well, or enough of them would hide a transition's shortfall.
-  extra_weeks = fiscal.years[from.year.index..=same.year.index].count(year => {
+  long_years = fiscal.years[from.year.index..=same.year.index].count(year => {
     year.has_53_weeks() and from.last_day < year.last_day <= same.last_day
   })
 
-  earliest = try from.last_day.plus_days(years * days_in_52_weeks + extra_weeks * 7)
+  proof extra_weeks_are_near(fiscal, from, same)
+  prove long_years == extra_weeks(fiscal.years, from, same)
+
+  owed = years * days_in_52_weeks + long_years * 7
+  earliest = try from.last_day.plus_days(owed)
+  proof time.date_round_trip_from_day(from.last_day.day_number() + owed)
+  prove time.days_between(from.last_day, earliest) == owed
+  proof calendar.dates_in_order(earliest, same.last_day)
   if same.last_day >= earliest { return (same, false) }
 
-  (try fiscal.period_containing(from.kind, earliest), true)
+  later = try fiscal.period_containing(from.kind, earliest)
+  proof calendar.dates_in_order(later.first_day, earliest)
+  proof calendar.dates_in_order(earliest, later.last_day)
+  (later, true)
 }
 
 // A 53rd week comes at the end of its year, and so does a transition year's shortfall. So a year
@@ -76,6 +128,9 @@ fn moves_close(year: FiscalYear, close: Date) -> Bool {
 pub fn place(fiscal: Calendar, rule: Rule, trigger: Date) -> Cutoff uses Fiscal {
   claim (fails OutOfRange.trigger) == (trigger < fiscal.first_day() or trigger > fiscal.last_day())
   claim if succeeds { is_start(fiscal, rule, trigger, result.counted_from) }
+  claim if succeeds {
+    is_end(fiscal, result.counted_from, rule.years, result.counted_to, result.is_extended)
+  }
 
   // With "after", no day up to the trigger counts toward the years.
   claim if succeeds and rule.start is :next_period { result.counted_from.first_day > trigger }
@@ -110,6 +165,7 @@ pub fn place(fiscal: Calendar, rule: Rule, trigger: Date) -> Cutoff uses Fiscal 
     count_years(fiscal, counted_from, rule.years) else fail OutOfRange.cutoff
   close = counted_to.last_day
   minimum = anniversary(trigger, rule.years) else fail OutOfRange.cutoff
+  proof calendar.dates_in_order(close, minimum)
 
   years = fiscal.years[own_period.year.index..=counted_to.year.index]
   Cutoff {

@@ -90,11 +90,19 @@ spec fn is_end(fiscal: Calendar, from: Period, years: Int, to: Period, is_extend
   }
 }
 
+spec fn passes_transition(fiscal: Calendar, from: Period, to: Period) -> Bool {
+  any year in fiscal.years {
+    year.is_transition and from.last_day <= year.last_day <= to.last_day
+  }
+}
+
 // Finds the same period this many fiscal years later. If a transition year leaves that short of
 // full years, it finds the first period that isn't short, and also returns true.
 fn count_years(fiscal: Calendar, from: Period, years: Years) -> (Period, Bool)? {
   proved require fiscal.has(from)
   claim if result is some((to, is_extended)) { is_end(fiscal, from, years, to, is_extended) }
+  claim if result is some((to, _)) { 0 <= to.year.index - from.year.index - years <= 1 }
+  claim if result is some((to, true)) { passes_transition(fiscal, from, to) }
 
   same = try fiscal.period_at(from.kind, try YearIndex.of(from.year.index + years), from.number)
 
@@ -116,6 +124,7 @@ fn count_years(fiscal: Calendar, from: Period, years: Years) -> (Period, Bool)? 
   later = try fiscal.period_containing(from.kind, earliest)
   proof calendar.dates_in_order(later.first_day, earliest)
   proof calendar.dates_in_order(earliest, later.last_day)
+  proof extension_is_short(fiscal, from, years, same, later)
   (later, true)
 }
 
@@ -144,6 +153,12 @@ pub fn place(fiscal: Calendar, rule: Rule, trigger: Date) -> Cutoff uses Fiscal 
 
   claim if succeeds and not result.is_extended {
     result.counted_to.year.index == result.counted_from.year.index + rule.years
+  }
+
+  // Only a transition makes the count longer, and never by more than one fiscal year.
+  claim if succeeds and result.is_extended {
+    passes_transition(fiscal, result.counted_from, result.counted_to)
+      and 0 <= result.counted_to.year.index - result.counted_from.year.index - rule.years <= 1
   }
 
   // A record is only kept past the close for as long as the calendar years need.

@@ -134,11 +134,23 @@ fn moves_close(year: FiscalYear, close: Date) -> Bool {
   (year.is_transition or year.has_53_weeks()) and year.last_day <= close
 }
 
+// The years that aren't 52 weeks long, and end on or between these dates.
+spec fn unusual_between(years: [FiscalYear], first: Date, last: Date) -> [FiscalYear] {
+  years.filter(
+    year => time.days_between(year.first_day, year.last_day) + 1 != 52 * 7
+      and first <= year.last_day <= last
+  )
+}
+
 pub fn place(fiscal: Calendar, rule: Rule, trigger: Date) -> Cutoff uses Fiscal {
   claim (fails OutOfRange.trigger) == (trigger < fiscal.first_day() or trigger > fiscal.last_day())
   claim if succeeds { is_start(fiscal, rule, trigger, result.counted_from) }
   claim if succeeds {
     is_end(fiscal, result.counted_from, rule.years, result.counted_to, result.is_extended)
+  }
+
+  claim if succeeds {
+    result.unusual_years == unusual_between(fiscal.years, trigger, result.counted_to.last_day)
   }
 
   // With "after", no day up to the trigger counts toward the years.
@@ -182,6 +194,8 @@ pub fn place(fiscal: Calendar, rule: Rule, trigger: Date) -> Cutoff uses Fiscal 
   minimum = anniversary(trigger, rule.years) else fail OutOfRange.cutoff
   proof calendar.dates_in_order(close, minimum)
 
+  proof calendar.periods_in_order(fiscal, counted_from, own_period)
+  proof unusual_years_are_near(fiscal, own_period, trigger, counted_to)
   years = fiscal.years[own_period.year.index..=counted_to.year.index]
   Cutoff {
     date: if close < minimum { minimum } else { close },

@@ -139,3 +139,44 @@ proof fn extension_is_short(fiscal: Calendar, from: Period, years: Int, same: Pe
     calendar.dates_in_order(to.year.first_day, to.first_day)
   }
 }
+
+// Only the years from the trigger's to the close's can end between the two.
+proof fn unusual_years_are_near(fiscal: Calendar, own: Period, trigger: Date, to: Period) {
+  require fiscal.has(own), own.has(trigger), fiscal.has(to), own.year.index <= to.year.index
+  claim unusual_between(fiscal.years, trigger, to.last_day)
+    == fiscal.years[own.year.index..=to.year.index].filter(year => moves_close(year, to.last_day))
+
+  (start, end) = (own.year.index, to.year.index + 1)
+  years = fiscal.years
+  prove every i in 0..years.size {
+    (i >= start) == (trigger <= years[i].last_day) and (i < end or to.last_day < years[i].last_day)
+  } by {
+    if i < start { calendar.years_in_order(fiscal, i, start) }
+    if i > start { calendar.years_in_order(fiscal, start, i) }
+    if i >= end { calendar.years_in_order(fiscal, end - 1, i) }
+    calendar.dates_in_order(years[i].last_day, own.year.first_day)
+    calendar.dates_in_order(own.year.last_day, years[i].last_day)
+    calendar.dates_in_order(to.year.last_day, years[i].last_day)
+  }
+
+  none_unusual(years[..start], trigger, to.last_day)
+  none_unusual(years[end..], trigger, to.last_day)
+  prove years == years[..start] + years[start..end] + years[end..]
+  prove unusual_between(years, trigger, to.last_day)
+    == unusual_between(years[start..end], trigger, to.last_day)
+  unusual_years_move_close(years[start..end], trigger, to.last_day)
+}
+
+proof fn none_unusual(years: [FiscalYear], first: Date, last: Date) {
+  require every year in years { not (first <= year.last_day <= last) }
+  claim unusual_between(years, first, last) == []
+}
+
+proof fn unusual_years_move_close(years: [FiscalYear], trigger: Date, close: Date) {
+  require every year in years {
+    trigger <= year.last_day
+      and (year.days() != 52 * 7) == (year.is_transition or year.has_53_weeks())
+  }
+
+  claim unusual_between(years, trigger, close) == years.filter(year => moves_close(year, close))
+}

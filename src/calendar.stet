@@ -209,16 +209,10 @@ pub fn Calendar.period_after(self, period: Period) -> Period? {
   }
 
   proof is_inside(self, period)
+  proof counting_days(period.last_day, 1)
   proof dates_in_order(period.last_day, @last_day())
-  next_day = try period.last_day.plus_days(1)
-  proof time.date_round_trip_from_day(period.last_day.day_number() + 1)
-  prove time.days_between(period.last_day, next_day) == 1
-  proof dates_in_order(period.last_day, next_day)
-  proof dates_in_order(next_day, @last_day())
-
-  next = try @period_containing(period.kind, next_day)
+  next = try @period_containing(period.kind, try period.last_day.plus_days(1))
   proof periods_apart(self, period, next)
   proof dates_in_order(period.last_day, next.first_day)
-  proof dates_in_order(next.first_day, next_day)
   next
 }

@@ -42,6 +42,7 @@ fn anniversary(trigger: Date, years: Years) -> Date? {
 // Whether `from` is the period that the rule counts from: the one that the trigger is in, or with
 // "after", the one that starts on the day after that one closes.
 spec fn is_start(fiscal: Calendar, rule: Rule, trigger: Date, from: Period) -> Bool {
+  opaque
   fiscal.has(from) and from.kind == rule.period and match rule.start {
     :own_period => from.first_day <= trigger <= from.last_day
     :next_period => any own: Period {
@@ -71,22 +72,49 @@ spec fn extra_weeks(years: [FiscalYear], from: Period, to: Period) -> Int {
   })
 }
 
-// Whether `to` is where a count of years ends. The count is owed 52 weeks for each year, and the
-// 53rd weeks up to the same period. It ends at that period if that's enough, and otherwise at the
-// first close that is.
+// A count is owed 52 weeks for each year, and the 53rd weeks up to the same period.
+spec fn days_owed(fiscal: Calendar, from: Period, years: Int, same: Period) -> Int {
+  (years * 52 + extra_weeks(fiscal.years, from, same)) * 7
+}
+
+// A count ends at the same period if that gives what it's owed, or else at the first close that
+// does.
+spec fn makes_up(
+  fiscal: Calendar,
+  from: Period,
+  years: Int,
+  same: Period,
+  to: Period,
+  is_extended: Bool,
+) -> Bool {
+  owed = days_owed(fiscal, from, years, same)
+  fiscal.has(to)
+    and to.kind == from.kind
+    and time.days_between(from.last_day, to.last_day) >= owed
+    and is_extended == (time.days_between(from.last_day, same.last_day) < owed)
+    and if is_extended {
+      time.days_between(from.last_day, to.first_day) <= owed
+    } else {
+      to == same
+    }
+}
+
+// Whether `to` is where a count of years ends.
 spec fn is_end(fiscal: Calendar, from: Period, years: Int, to: Period, is_extended: Bool) -> Bool {
+  opaque
   any same: Period {
-    owed = (years * 52 + extra_weeks(fiscal.years, from, same)) * 7
     is_same_period(fiscal, from, years, same)
-      and fiscal.has(to)
-      and to.kind == from.kind
-      and time.days_between(from.last_day, to.last_day) >= owed
-      and is_extended == (time.days_between(from.last_day, same.last_day) < owed)
-      and if is_extended {
-        time.days_between(from.last_day, to.first_day) <= owed
-      } else {
-        to == same
-      }
+      and makes_up(fiscal, from, years, same, to, is_extended)
+  }
+}
+
+spec fn has_end(fiscal: Calendar, from: Period, years: Int) -> Bool {
+  opaque
+
+  claim if result { from.year.index + years < fiscal.years.size }
+
+  any to: Period {
+    is_end(fiscal, from, years, to, false) or is_end(fiscal, from, years, to, true)
   }
 }
 
@@ -101,7 +129,14 @@ spec fn passes_transition(fiscal: Calendar, from: Period, to: Period) -> Bool {
 fn count_years(fiscal: Calendar, from: Period, years: Years) -> (Period, Bool)? {
   proved require fiscal.has(from)
   claim if result is some((to, is_extended)) { is_end(fiscal, from, years, to, is_extended) }
-  claim if result is some((to, _)) { 0 <= to.year.index - from.year.index - years <= 1 }
+  claim if result is none { not has_end(fiscal, from, years) }
+
+  claim if result is some((to, is_extended)) {
+    fiscal.has(to)
+      and time.days_between(from.last_day, to.last_day) >= years * 52 * 7
+      and 0 <= to.year.index - from.year.index - years <= Int(is_extended)
+  }
+
   claim if result is some((to, true)) { passes_transition(fiscal, from, to) }
 
   same = try fiscal.period_at(from.kind, try YearIndex.of(from.year.index + years), from.number)
@@ -115,15 +150,13 @@ fn count_years(fiscal: Calendar, from: Period, years: Years) -> (Period, Bool)? 
   prove long_years == extra_weeks(fiscal.years, from, same)
 
   owed = years * days_in_52_weeks + long_years * 7
+  proof end_needs_room(fiscal, from, years, same)
+  proof calendar.counting_days(from.last_day, owed)
   earliest = try from.last_day.plus_days(owed)
-  proof time.date_round_trip_from_day(from.last_day.day_number() + owed)
-  prove time.days_between(from.last_day, earliest) == owed
-  proof calendar.dates_in_order(earliest, same.last_day)
   if same.last_day >= earliest { return (same, false) }
 
+  proof calendar.is_inside(fiscal, same)
   later = try fiscal.period_containing(from.kind, earliest)
-  proof calendar.dates_in_order(later.first_day, earliest)
-  proof calendar.dates_in_order(earliest, later.last_day)
   proof extension_is_short(fiscal, from, years, same, later)
   (later, true)
 }
@@ -142,16 +175,28 @@ spec fn unusual_between(years: [FiscalYear], first: Date, last: Date) -> [Fiscal
   )
 }
 
+// The whole rule for a cutoff. It depends on nothing but the calendar's years.
+spec fn is_cutoff(fiscal: Calendar, rule: Rule, trigger: Date, cutoff: Cutoff) -> Bool {
+  close = cutoff.counted_to.last_day
+  is_start(fiscal, rule, trigger, cutoff.counted_from)
+    and is_end(fiscal, cutoff.counted_from, rule.years, cutoff.counted_to, cutoff.is_extended)
+    and cutoff.unusual_years == unusual_between(fiscal.years, trigger, close)
+    and cutoff.date >= close
+    and has_served(trigger, rule.years, cutoff.date)
+    and every date: Date {
+      if close <= date < cutoff.date { not has_served(trigger, rule.years, date) }
+    }
+}
+
 pub fn place(fiscal: Calendar, rule: Rule, trigger: Date) -> Cutoff uses Fiscal {
-  claim (fails OutOfRange.trigger) == (trigger < fiscal.first_day() or trigger > fiscal.last_day())
-  claim if succeeds { is_start(fiscal, rule, trigger, result.counted_from) }
-  claim if succeeds {
-    is_end(fiscal, result.counted_from, rule.years, result.counted_to, result.is_extended)
+  claim if succeeds { is_cutoff(fiscal, rule, trigger, result) }
+
+  // Nothing is refused if the calendar has a cutoff for it.
+  claim if fails {
+    every cutoff: Cutoff { not is_cutoff(fiscal, rule, trigger, cutoff) }
   }
 
-  claim if succeeds {
-    result.unusual_years == unusual_between(fiscal.years, trigger, result.counted_to.last_day)
-  }
+  claim (fails OutOfRange.trigger) == (trigger < fiscal.first_day() or trigger > fiscal.last_day())
 
   // With "after", no day up to the trigger counts toward the years.
   claim if succeeds and rule.start is :next_period { result.counted_from.first_day > trigger }
@@ -182,12 +227,15 @@ pub fn place(fiscal: Calendar, rule: Rule, trigger: Date) -> Cutoff uses Fiscal 
     }
   }
 
+  proof start_needs_trigger(fiscal, rule, trigger)
   own_period = fiscal.period_containing(rule.period, trigger) else fail OutOfRange.trigger
+  proof start_needs_room(fiscal, rule, trigger, own_period)
   counted_from = match rule.start {
     :own_period => own_period
     :next_period => fiscal.period_after(own_period) else fail OutOfRange.cutoff
   }
 
+  proof cutoff_needs_end(fiscal, rule, trigger, counted_from)
   (counted_to, is_extended) =
     count_years(fiscal, counted_from, rule.years) else fail OutOfRange.cutoff
   close = counted_to.last_day
@@ -204,6 +252,18 @@ pub fn place(fiscal: Calendar, rule: Rule, trigger: Date) -> Cutoff uses Fiscal 
     is_extended,
     unusual_years: years.filter(year => moves_close(year, close)),
   }
+}
+
+// The rule leaves no choice. So the same rule and trigger always give the same cutoff, whatever C
+// answers along the way.
+pub proof fn cutoff_is_unique(fiscal: Calendar, rule: Rule, trigger: Date, a: Cutoff, b: Cutoff) {
+  require is_cutoff(fiscal, rule, trigger, a), is_cutoff(fiscal, rule, trigger, b)
+  claim a == b
+
+  only_start(fiscal, rule, trigger, a.counted_from)
+  one_end(
+    fiscal, a.counted_from, rule.years, a.counted_to, a.is_extended, b.counted_to, b.is_extended,
+  )
 }
 
 // Says what made this cutoff differ from a count of ordinary 52-week years.

@@ -11,6 +11,34 @@ pub proof fn dates_in_order(a: Date, b: Date) {
   time.epoch_day_is_monotonic(b, a)
 }
 
+// Where each date lies, compared with the one that's this many days after `start`.
+pub proof fn counting_days(start: Date, days: Size) {
+  claim if start.plus_days(days) is some(end) {
+    every date: Date {
+      (date < end) == (time.days_between(start, date) < days)
+        and (date <= end) == (time.days_between(start, date) <= days)
+    }
+  } else {
+    every date: Date { time.days_between(start, date) < days }
+  }
+
+  time.epoch_day_round_trip(start)
+  if start.plus_days(days) is some(end) {
+    time.date_round_trip_from_day(start.day_number() + days)
+    prove time.days_between(start, end) == days
+    prove every date: Date {
+      (date < end) == (time.days_between(start, date) < days)
+        and (date <= end) == (time.days_between(start, date) <= days)
+    } by {
+      dates_in_order(date, end)
+    }
+  } else {
+    prove every date: Date { time.days_between(start, date) < days } by {
+      time.epoch_day_round_trip(date)
+    }
+  }
+}
+
 pub proof fn years_in_order(fiscal: Calendar, early: Int, late: Int) {
   require 0 <= early < late < fiscal.years.size
   claim time.days_between(fiscal.years[early].last_day, fiscal.years[late].first_day) >= 1

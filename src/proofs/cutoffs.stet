@@ -77,8 +77,8 @@ proof fn years_add_up(fiscal: Calendar, from: Period, same: Period, end: Int) {
 proof fn only_a_transition_falls_short(fiscal: Calendar, from: Period, years: Int, same: Period) {
   require fiscal.has(from), years >= 0, is_same_period(fiscal, from, years, same)
 
-  spec short = (years * 52 + extra_weeks(fiscal.years, from, same)) * 7
-    - time.days_between(from.last_day, same.last_day)
+  spec short =
+    days_owed(fiscal, from, years, same) - time.days_between(from.last_day, same.last_day)
   claim short < 52 * 7
   claim short <= 0 or any i in from.year.index..=same.year.index {
     fiscal.years[i].is_transition and from.last_day <= fiscal.years[i].last_day <= same.last_day
@@ -113,7 +113,7 @@ proof fn extension_is_short(fiscal: Calendar, from: Period, years: Int, same: Pe
   require fiscal.has(from), years >= 0, is_same_period(fiscal, from, years, same)
   require fiscal.has(to), to.kind == from.kind
 
-  spec owed = (years * 52 + extra_weeks(fiscal.years, from, same)) * 7
+  spec owed = days_owed(fiscal, from, years, same)
 
   require time.days_between(from.last_day, same.last_day) < owed
   require time.days_between(from.last_day, to.first_day)
@@ -179,4 +179,139 @@ proof fn unusual_years_move_close(years: [FiscalYear], trigger: Date, close: Dat
   }
 
   claim unusual_between(years, trigger, close) == years.filter(year => moves_close(year, close))
+}
+
+proof fn start_needs_trigger(fiscal: Calendar, rule: Rule, trigger: Date) {
+  claim fiscal.first_day() <= trigger <= fiscal.last_day()
+    or every from: Period { not is_start(fiscal, rule, trigger, from) }
+
+  prove every own: Period {
+    if fiscal.has(own) and own.has(trigger) { fiscal.first_day() <= trigger <= fiscal.last_day() }
+  } by {
+    calendar.is_inside(fiscal, own)
+  }
+}
+
+// Only one period of each kind has the trigger, so every start is that one or the next.
+proof fn start_is_fixed(fiscal: Calendar, rule: Rule, trigger: Date, own: Period, from: Period) {
+  require fiscal.has(own),
+    own.kind == rule.period,
+    own.has(trigger),
+    is_start(fiscal, rule, trigger, from)
+  claim if rule.start is :own_period {
+    from == own
+  } else {
+    time.days_between(own.last_day, from.first_day) == 1
+  }
+
+  prove every other: Period {
+    if fiscal.has(other) and other.kind == own.kind and other.has(trigger) { other == own }
+  } by {
+    calendar.periods_apart(fiscal, own, other)
+  }
+}
+
+proof fn start_needs_room(fiscal: Calendar, rule: Rule, trigger: Date, own: Period) {
+  require fiscal.has(own), own.kind == rule.period, own.has(trigger)
+  claim every from: Period {
+    if is_start(fiscal, rule, trigger, from) {
+      rule.start is :own_period or own.last_day != fiscal.last_day()
+    }
+  } by {
+    start_is_fixed(fiscal, rule, trigger, own, from)
+    calendar.is_inside(fiscal, from)
+    calendar.dates_in_order(own.last_day, from.first_day)
+  }
+}
+
+proof fn only_start(fiscal: Calendar, rule: Rule, trigger: Date, from: Period) {
+  require is_start(fiscal, rule, trigger, from)
+  claim every other: Period {
+    if is_start(fiscal, rule, trigger, other) { other == from }
+  } by {
+    prove every own: Period {
+      if fiscal.has(own) and own.kind == rule.period and own.has(trigger) { other == from }
+    } by {
+      start_is_fixed(fiscal, rule, trigger, own, from)
+      start_is_fixed(fiscal, rule, trigger, own, other)
+      calendar.dates_in_order(from.first_day, other.first_day)
+      calendar.periods_apart(fiscal, from, other)
+    }
+  }
+}
+
+// Only one period is the same as `from`, so every end of the count goes by that one.
+proof fn end_is_fixed(
+  fiscal: Calendar,
+  from: Period,
+  years: Int,
+  same: Period,
+  to: Period,
+  is_extended: Bool,
+) {
+  require is_same_period(fiscal, from, years, same), is_end(fiscal, from, years, to, is_extended)
+  claim makes_up(fiscal, from, years, same, to, is_extended)
+
+  prove every other: Period {
+    if is_same_period(fiscal, from, years, other) { other == same }
+  } by {
+    calendar.periods_in_order(fiscal, same, other)
+    calendar.periods_in_order(fiscal, other, same)
+  }
+}
+
+proof fn end_needs_room(fiscal: Calendar, from: Period, years: Int, same: Period) {
+  require is_same_period(fiscal, from, years, same)
+
+  spec has_room =
+    time.days_between(from.last_day, fiscal.last_day()) >= days_owed(fiscal, from, years, same)
+  claim if has_end(fiscal, from, years) { has_room }
+
+  prove every to: Period {
+    if is_end(fiscal, from, years, to, false) or is_end(fiscal, from, years, to, true) { has_room }
+  } by {
+    end_is_fixed(fiscal, from, years, same, to, is_end(fiscal, from, years, to, true))
+    calendar.is_inside(fiscal, to)
+    calendar.dates_in_order(to.last_day, fiscal.last_day())
+  }
+}
+
+proof fn one_end(
+  fiscal: Calendar,
+  from: Period,
+  years: Int,
+  a: Period,
+  a_is_extended: Bool,
+  b: Period,
+  b_is_extended: Bool,
+) {
+  require is_end(fiscal, from, years, a, a_is_extended),
+    is_end(fiscal, from, years, b, b_is_extended)
+  claim a == b and a_is_extended == b_is_extended
+
+  prove every same: Period {
+    if is_same_period(fiscal, from, years, same) { a == b and a_is_extended == b_is_extended }
+  } by {
+    end_is_fixed(fiscal, from, years, same, a, a_is_extended)
+    end_is_fixed(fiscal, from, years, same, b, b_is_extended)
+    calendar.periods_apart(fiscal, a, b)
+    calendar.dates_in_order(a.last_day, b.first_day)
+    calendar.dates_in_order(b.last_day, a.first_day)
+  }
+}
+
+proof fn cutoff_needs_end(fiscal: Calendar, rule: Rule, trigger: Date, from: Period) {
+  require is_start(fiscal, rule, trigger, from)
+  claim every cutoff: Cutoff {
+    if is_cutoff(fiscal, rule, trigger, cutoff) { has_end(fiscal, from, rule.years) }
+  } by {
+    only_start(fiscal, rule, trigger, from)
+    prove cutoff.counted_from == from
+    is_an_end(fiscal, from, rule.years, cutoff.counted_to, cutoff.is_extended)
+  }
+}
+
+proof fn is_an_end(fiscal: Calendar, from: Period, years: Int, to: Period, is_extended: Bool) {
+  require is_end(fiscal, from, years, to, is_extended)
+  claim has_end(fiscal, from, years) by { unfold has_end(fiscal, from, years) }
 }

@@ -5,6 +5,8 @@
 //
 // "end" and "close" mean the same.
 
+part rule_grammar
+
 import ./calendar { PeriodKind }
 
 // No date is further than this from another.
@@ -126,8 +128,16 @@ fn Words.years(edit self) -> Years {
   years
 }
 
+fn lowercase_words(text: Str) -> List<Text> { text.words().map(word => word.lower_ascii()) }
+
 pub fn parse(text: Str) -> Rule {
-  var words = Words { all: text.words().map(word => word.lower_ascii()) }
+  // A rule is accepted only if its words, all of them, say just that.
+  claim if succeeds { says(lowercase_words(text), result) }
+  claim if fails {
+    every rule: Rule { not says(lowercase_words(text), rule) }
+  }
+
+  var words = Words { all: lowercase_words(text) }
   (period, start) = words.anchor()
   words.insist(:plus, ["plus", "+"])
   years = words.years()

@@ -70,3 +70,121 @@ test "an unknown word is refused wherever it's put" {
   if each(true, false) and at < words.size { words[at] = "tax" } else { words.insert(at, "tax") }
   expect refusal_of(words.join(" ")).starts_with(`the rule has "tax" `)
 }
+
+test "a rule that stops early is refused" {
+  words = "close of the fiscal quarter after the termination plus three".words().list()
+  expect refusal_of(words[..each(0..10)].join(" ")).starts_with("the rule ends where it needs ")
+}
+
+// The proof takes the events and the numbers from the code, so they're written out again here.
+fn readme_events() -> List<Text> {
+  listed = "trigger termination separation retirement creation completion closure expiration expiry"
+    + " settlement payment filing disposal"
+  listed.words().map(word => "{word}")
+}
+
+// Each number's name is at its own index.
+fn number_names() -> List<Text> {
+  var names = List<Text>()
+  for name in "zero one two three four five six seven eight nine ten eleven twelve".words() {
+    names.push(name)
+  }
+
+  for stem in "thir four fif six seven eigh nine".words() { names.push("{stem}teen") }
+  for stem in "twen thir for fif six seven eigh nine".words() {
+    names.push("{stem}ty")
+    for ones in 1..=9 { names.push("{stem}ty-{names[ones]}") }
+  }
+
+  names
+}
+
+fn years_read(count: Str) -> Int? {
+  rule = parse("fiscal year end plus {count}") catch _ { return none }
+  rule.years
+}
+
+fn plain_years(count: Str) -> Int? {
+  if count.is_empty() or not count.bytes.all(byte => byte is '0'..='9') {
+    return number_names().find_where(name => name == count.lower_ascii())
+  }
+
+  var years = 0
+  for digit in count.bytes {
+    years = years * 10 + Int(digit - '0')
+    if years > 9999 { return none }
+  }
+
+  years
+}
+
+test "the events are those in the README" {
+  expect events.map(event => "{event}") == readme_events()
+}
+
+test "every count in words or digits is read as that number" {
+  for years, name in number_names() { expect years_read(name) == years }
+  for years in 0..=9999 { expect years_read("{years}") == years }
+}
+
+test "two numbers' names only join up as in twenty-five" {
+  names = number_names().filter(name => not name.has('-'))
+  joint = each("-", "", "--", "_")
+  for first in names {
+    for second in names {
+      count = "{first}{joint}{second}"
+      expect years_read(count) == plain_years(count)
+    }
+  }
+}
+
+type NumberInWords = Int where 0 <= it <= 99
+
+test "a count with anything stuck to it is refused, unless that makes another" (
+  years: NumberInWords,
+  in_words: Bool,
+  before: Text,
+  after: Text,
+) {
+  number = if in_words { number_names()[years] } else { "{years}" }
+  for text in [before + number, number + after, number + after + number, after] {
+    count = text.words().list().join("")
+    expect years_read(count) == plain_years(count)
+  }
+}
+
+test "a word that only looks like a known one is refused" {
+  text = each(
+    "fi\u{17f}cal year end plus 7",  // This long s has S as its capital.
+    "fiscal year end plus \u{667}",  // An Arabic-Indic seven.
+    "fiscal year end plus 1\u{a0}000",
+    "fiscal year end plus 1_000",
+    "fiscal year end plus 0x10",
+    "fiscal year end plus 7\u{0}",
+    "fiscal year end plus 7 years.",
+  )
+  expect parse(text) fails BadRule { .. }
+}
+
+test "any word that isn't known is refused wherever it's put" (text: Text) {
+  word = text.words().first() else return
+  keywords = "fiscal year quarter month end close of the after plus + years".words().list()
+  is_known = keywords.has(word.lower_ascii())
+    or readme_events().has(word.lower_ascii())
+    or plain_years(word) is not none
+  if is_known { return }
+
+  for rule in [
+    "Fiscal month end + 2 year",
+    "end of the fiscal year after the filing plus ten fiscal years",
+  ] {
+    words = rule.words().list()
+    for at in 0..=words.size {
+      before = words[..at].join(" ")
+      expect parse("{before} {word} {words[at..].join(" ")}") fails BadRule { .. }
+      expect parse("{before} {word} {words[min(at + 1, words.size)..].join(" ")}") fails BadRule {
+        ..,
+      }
+    }
+  }
+}

@@ -43,9 +43,10 @@ fn FiscalYear.is_as_declared(self, settings: Settings) -> Bool {
 
 pub type PeriodKind = year | quarter | month
 pub type PeriodNumber = Int where 1 <= it <= 12
+type PeriodCount = Int where 0 <= it <= 12
 
 // The days in an ordinary year's first `count` periods, leaving out any 53rd week.
-fn PeriodKind.days_in_first(self, count: Int) -> Int {
+fn PeriodKind.days_in_first(self, count: PeriodCount) -> Int {
   match self {
     :year => count * days_in_52_weeks
     :quarter => count * 13 * 7

@@ -103,7 +103,7 @@ spec fn unusual_between(years: [FiscalYear], first: Date, last: Date) -> [Fiscal
 }
 
 // The whole rule for a cutoff. It depends on nothing but the calendar's years.
-spec fn is_cutoff(fiscal: Calendar, rule: Rule, trigger: Date, cutoff: Cutoff) -> Bool {
+pub spec fn is_cutoff(fiscal: Calendar, rule: Rule, trigger: Date, cutoff: Cutoff) -> Bool {
   close = cutoff.counted_to.last_day
   is_start(fiscal, rule, trigger, cutoff.counted_from)
     and is_end(fiscal, cutoff.counted_from, rule.years, cutoff.counted_to, cutoff.is_extended)

@@ -46,6 +46,14 @@ fn next_row(edit reader: csv.Reader) -> Bool {
 
 // A damaged file is refused whole, because a misplaced quote can hide the records after it.
 pub fn parse(text: Str, common_rule: Str?) -> List<Record> {
+  // It reads to the end, and makes a record of each row. The two other reads are the header's and
+  // the one that finds no more rows.
+  claim if succeeds {
+    csv.Reader.next never failed
+      and last csv.Reader.next returned false
+      and result.size == csv.Reader.next.calls.size - 2
+  }
+
   var reader = csv.reader(text, ',')
   if not next_row(edit reader) { fail BadFile { reason: "it has no header row" } }
 
@@ -56,6 +64,8 @@ pub fn parse(text: Str, common_rule: Str?) -> List<Record> {
 
   var records = List<Record>()
   while next_row(edit reader) {
+    invariant records.size == csv.Reader.next.calls.size - 1 and csv.Reader.next never failed
+
     row = reader.row
     if row.size != header.size {
       cells = row.size.with_noun("cell", "cells")
@@ -78,7 +88,21 @@ pub fn parse(text: Str, common_rule: Str?) -> List<Record> {
   records
 }
 
+// Whether this is the cutoff for the record's own rule and trigger.
+spec fn is_cutoff_for(fiscal: Calendar, record: Record, cutoff: Cutoff) -> Bool {
+  rules.parse(record.rule) returns rule
+    and Date.parse(record.trigger.trim()) is some(trigger)
+    and cutoffs.is_cutoff(fiscal, rule, trigger, cutoff)
+}
+
 pub fn Record.cutoff(self, fiscal: Calendar) -> Cutoff {
+  claim if succeeds { is_cutoff_for(fiscal, self, result) }
+  claim if fails {
+    every cutoff: Cutoff { not is_cutoff_for(fiscal, self, cutoff) }
+  }
+
+  claim if fails Refusal(refusal) { not refusal.reason.is_empty() }
+
   rule = rules.parse(@rule) catch e { fail Refusal { reason: "{e}" } }
   trigger = Date.parse(@trigger.trim())
     else fail Refusal { reason: "the trigger isn't a date written as YYYY-MM-DD" }
@@ -95,6 +119,38 @@ fn cutoff_cells(cutoff: Cutoff) -> List<Text> {
 
 fn refusal_cells(refusal: Refusal) -> List<Text> { ["", "", "", "", refusal.reason] }
 
+// Whether a row starts with the record's own cells, and has its cutoff or else a reason.
+spec fn is_row_for(fiscal: Calendar, record: Record, row: [Text]) -> Bool {
+  row is [id, trigger, rule, date, _, _, _, reason]
+    and id == record.id
+    and trigger == record.trigger
+    and rule == record.rule
+    and if reason.is_empty() {
+      any cutoff: Cutoff {
+        is_cutoff_for(fiscal, record, cutoff) and date == "{cutoff.date}"
+      }
+    } else {
+      date.is_empty() and every cutoff: Cutoff { not is_cutoff_for(fiscal, record, cutoff) }
+    }
+}
+
+fn Record.row(self, fiscal: Calendar, on_refusal: fn(Record, Refusal)) -> List<Text> {
+  claim is_row_for(fiscal, self, result)
+
+  outcome = cutoff_cells(@cutoff(fiscal)) catch refusal {
+    on_refusal(self, refusal)
+    refusal_cells(refusal)
+  }
+
+  [@id, @trigger, @rule] + outcome
+}
+
+fn send_row<E>(row: [Text], add: fn([u8]) fails E) {
+  var writer = csv.Writer.for_people(',', line_ending: :lf)
+  for cell in row { writer.write_cell(cell) }
+  add(writer.take_text())
+}
+
 // Passes the report to `add`, a row at a time. It also tells `on_refusal` of each refused record.
 pub fn write_report<E>(
   fiscal: Calendar,
@@ -102,18 +158,20 @@ pub fn write_report<E>(
   add: fn([u8]) fails E,
   on_refusal: fn(Record, Refusal),
 ) {
-  var writer = csv.Writer.for_people(',', line_ending: :lf)
-  writer.write_row(report_header)
-  add(writer.take_text())
-
-  for record in records {
-    outcome = cutoff_cells(record.cutoff(fiscal)) catch refusal {
-      on_refusal(record, refusal)
-      refusal_cells(refusal)
+  // After the header, each record gets one row, in order, unless the output fails.
+  claim before send_row(row, _) {
+    sent = send_row.calls.size
+    if sent == 0 {
+      row == report_header
+    } else {
+      sent <= records.size and is_row_for(fiscal, records[sent - 1], row)
     }
-
-    for cell in [record.id, record.trigger, record.rule] { writer.write_cell(cell) }
-    for cell in outcome { writer.write_cell(cell) }
-    add(writer.take_text())
   }
+
+  claim if succeeds {
+    send_row.calls.size == records.size + 1 and send_row never failed
+  }
+
+  send_row(report_header, add)
+  for record in records { send_row(record.row(fiscal, on_refusal), add) }
 }

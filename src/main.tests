@@ -1,5 +1,10 @@
 // These tests run the real main, with the real C calendar, on a simulated machine.
+import csv
 import server/scenarios { CommandResult, run_command, write_file }
+import ./calendar { PeriodKind }
+import ./model
+import ./rules { Rule, Start }
+import ./samples { day, mover, shifted }
 
 const company: Str = embed "../examples/company.json"
 
@@ -134,5 +139,105 @@ test "a cell can't run as a spreadsheet's formula" with scenarios {
   with_tool(() => {
     report = run_records("id,trigger,rule\n=1+1,2019-03-15,fiscal year end plus 1").stdout
     expect report.starts_with(header + `"'=1+1","2019-03-15",`)
+  })
+}
+
+// A trigger's days after 2014-01-01. These fall before, in and after the example's transition.
+type TriggerOffset = Int where 0 <= it <= 2200
+type FewYears = Int where 0 <= it <= 5
+type Flaw = no_flaw | bad_rule(Text) | bad_trigger(Text) | too_early | too_late
+
+data Entry {
+  id: Text,
+  offset: TriggerOffset,
+  period: PeriodKind,
+  start: Start,
+  years: FewYears,
+  flaw: Flaw,
+}
+
+type Entries = List<Entry> where it.size <= 12
+
+fn Entry.date(self) -> Date { shifted(day("2014-01-01"), @offset) }
+
+// Its id, trigger and rule.
+fn Entry.cells(self) -> List<Text> {
+  link = if @start is :next_period { "after" } else { "of" }
+  rule = "close of the fiscal {@period.name} {link} payment plus {@years}"
+  match @flaw {
+    :no_flaw => [@id, "{@date()}", rule]
+    :bad_rule(text) => [@id, "{@date()}", "{rule} moons{text}"]
+    :bad_trigger(text) => [@id, "{text}?", rule]
+    :too_early => [@id, "2000-01-29", rule]
+    :too_late => [@id, "9999-01-01", "fiscal {@period.name} end plus {@years + 1}"]
+  }
+}
+
+// Its cutoff, periods and notes, by the plain model.
+fn Entry.modeled(self) -> List<Text> {
+  if @flaw is not :no_flaw { return ["", "", "", ""] }
+
+  rule = Rule { period: @period, start: @start, years: @years }
+  answer = model.answer(model.closes(mover, @period, 30), rule, @date())
+  ["{answer.date}", answer.from, answer.to, answer.notes.join("; ")]
+}
+
+fn quoted_line(cells: [Text]) -> Text {
+  cells.map(cell => "\"" + cell.replace("\"", "\"\"") + "\"").join(",")
+}
+
+fn check_report(entries: [Entry], line_ending: Str) {
+  lines = ["id,trigger,rule"] + entries.map(entry => quoted_line(entry.cells()))
+  outcome = run_records(lines.join(line_ending))
+  rows = csv.rows(outcome.stdout, ',')
+  expect rows.size == entries.size + 1
+  for at, entry in entries {
+    row = rows[at + 1]
+    expect row.size == 8
+    expect row[..3].map(cell => csv.unescape_formula(cell)) == entry.cells()
+    expect row[3..7] == entry.modeled()
+    expect row[7].is_empty() == (entry.flaw is :no_flaw)
+  }
+
+  // Each refusal has one line on standard error, and their total has one more.
+  refused = entries.count(entry => entry.flaw is not :no_flaw)
+  expect outcome.exit_code == if refused == 0 { 0 } else { 1 }
+  expect outcome.stderr.lines().size == if refused == 0 { 0 } else { refused + 1 }
+}
+
+test "each record keeps its own row, with the model's cutoff or a reason" (
+  entries: Entries,
+  is_crlf: Bool,
+) with scenarios {
+  with_tool(() => check_report(entries, if is_crlf { "\r\n" } else { "\n" }))
+}
+
+test "records with awkward or repeated ids keep their rows" with scenarios {
+  id = each(
+    "",
+    " ",
+    "id",
+    "#1",
+    "a,b",
+    "\"",
+    "a\nb",
+    "a\r\n\r\nb",
+    "\r",
+    "=1",
+    "'=1",
+    "\u{feff}",
+    "\u{0}",
+  )
+  entry = Entry { id, offset: 0, period: :year, start: :own_period, years: 1, flaw: :no_flaw }
+  with_tool(() => check_report([entry, entry, Entry { ..entry, flaw: :bad_rule(id) }, entry], "\n"))
+}
+
+test "a row of empty cells is a refused record, and a blank line isn't a record" with scenarios {
+  with_tool(() => {
+    outcome = run_records("id,trigger,rule\n\n,,\n\n")
+    expect outcome.exit_code == 1
+    expect csv.rows(outcome.stdout, ',').map(row => row[7].is_empty()) == [false, false]
+    expect outcome.stderr.starts_with("fiscal-cutoff: in.csv: line 3: ")
+    expect outcome.stderr.ends_with("refused 1 of 1 record\n")
   })
 }

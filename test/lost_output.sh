@@ -1,0 +1,24 @@
+#!/bin/sh
+# A report that couldn't be written mustn't pass for a whole one.
+set -eu
+
+if [ ! -w /dev/full ]; then
+  echo "there's no /dev/full here" > "$SKIP_FILE"
+  exit 0
+fi
+
+cat > company.json <<'JSON'
+{ "first_year": 2001, "year_end": { "method": "last", "weekday": "saturday", "month": "june" } }
+JSON
+
+# The refused record shows that lost output isn't reported as only a refusal.
+printf 'id,trigger\nA,2019-03-15\nB,never\n' > records.csv
+status=0
+"$PROGRAM" -c company.json records records.csv --rule 'fiscal year end plus 7' \
+  > /dev/full 2> errors || status=$?
+test "$status" -eq 101
+grep -q 'the output is incomplete' errors
+
+status=0
+"$PROGRAM" -c company.json date 'fiscal year end plus 7' 2019-03-15 > /dev/full || status=$?
+test "$status" -eq 101

@@ -271,3 +271,18 @@ test "a period can't have another kind's dates, another number's or a wrong one"
   expect can_relabel(quarter, kind, number, start, end)
     == (kind is :quarter and number == 2 and start == 0 and end == 0)
 }
+
+// The other tests number weekdays and months by their order in settings.stet, as calendar.c does.
+fn end_of_2024(weekday: Str, month: Str) -> Date {
+  year_end = `{"method": "last", "weekday": "` + weekday + `", "month": "` + month + `"}`
+  open(settings.parse(`{"first_year": 2024, "year_end": ` + year_end + `}`)).years[0].last_day
+}
+
+test "the settings' names mean the right weekdays and months" {
+  expect "monday tuesday wednesday thursday friday saturday sunday".words()
+      .map(name => Int(end_of_2024(name, "january").day))
+    == [29, 30, 31, 25, 26, 27, 28]
+  for at, name in time.month_names {
+    expect end_of_2024("monday", name.lower_ascii()).month == at + 1
+  }
+}

@@ -214,6 +214,5 @@ pub fn Calendar.period_after(self, period: Period) -> Period? {
   proof dates_in_order(period.last_day, @last_day())
   next = try @period_containing(period.kind, try period.last_day.plus_days(1))
   proof periods_apart(self, period, next)
-  proof dates_in_order(period.last_day, next.first_day)
   next
 }

@@ -6,9 +6,6 @@ pub proof fn dates_in_order(a: Date, b: Date) {
   claim (a < b) == (time.days_between(a, b) > 0)
   claim (a <= b) == (time.days_between(a, b) >= 0)
   claim (a == b) == (time.days_between(a, b) == 0)
-
-  time.epoch_day_is_monotonic(a, b)
-  time.epoch_day_is_monotonic(b, a)
 }
 
 // Where each date lies, compared with the one that's this many days after `start`.
@@ -20,22 +17,6 @@ pub proof fn counting_days(start: Date, days: Size) {
     }
   } else {
     every date: Date { time.days_between(start, date) < days }
-  }
-
-  time.epoch_day_round_trip(start)
-  if start.plus_days(days) is some(end) {
-    time.date_round_trip_from_day(start.day_number() + days)
-    prove time.days_between(start, end) == days
-    prove every date: Date {
-      (date < end) == (time.days_between(start, date) < days)
-        and (date <= end) == (time.days_between(start, date) <= days)
-    } by {
-      dates_in_order(date, end)
-    }
-  } else {
-    prove every date: Date { time.days_between(start, date) < days } by {
-      time.epoch_day_round_trip(date)
-    }
   }
 }
 
@@ -67,10 +48,6 @@ pub proof fn periods_in_order(fiscal: Calendar, a: Period, b: Period) {
   }
 
   if a.year.index < b.year.index { years_in_order(fiscal, a.year.index, b.year.index) }
-  dates_in_order(a.year.last_day, b.year.first_day)
-  dates_in_order(a.last_day, b.first_day)
-  dates_in_order(a.first_day, b.first_day)
-  dates_in_order(a.last_day, b.last_day)
 }
 
 pub proof fn periods_apart(fiscal: Calendar, a: Period, b: Period) {

@@ -11,17 +11,14 @@ proof fn extra_weeks_are_near(fiscal: Calendar, from: Period, same: Period) {
   years = fiscal.years
   prove every i in 0..start { years[i].last_day < from.last_day } by {
     calendar.years_in_order(fiscal, i, start)
-    calendar.dates_in_order(years[i].last_day, from.year.first_day)
   }
 
   prove every i in end..years.size { same.last_day < years[i].last_day } by {
     calendar.years_in_order(fiscal, end - 1, i)
-    calendar.dates_in_order(same.year.last_day, years[i].last_day)
   }
 
   prove extra_weeks(years[..start], from, same) == 0
   prove extra_weeks(years[end..], from, same) == 0
-  prove years == years[..start] + years[start..end] + years[end..]
 }
 
 // How many days short of 52 weeks the transition is, if it's one of these years.
@@ -103,8 +100,6 @@ proof fn only_a_transition_falls_short(fiscal: Calendar, from: Period, years: In
     one_transition(fiscal, i, end)
     if start < i { calendar.years_in_order(fiscal, start, i) }
     calendar.years_in_order(fiscal, i, end)
-    calendar.dates_in_order(from.year.last_day, fiscal.years[i].last_day)
-    calendar.dates_in_order(fiscal.years[i].last_day, same.year.first_day)
   }
 }
 
@@ -124,7 +119,6 @@ proof fn extension_is_short(fiscal: Calendar, from: Period, years: Int, same: Pe
   claim passes_transition(fiscal, from, to)
 
   only_a_transition_falls_short(fiscal, from, years, same)
-  calendar.dates_in_order(same.last_day, to.last_day)
   calendar.periods_in_order(fiscal, to, same)
   next = same.year.index + 1
   if to.year.index > next {
@@ -154,9 +148,6 @@ proof fn unusual_years_are_near(fiscal: Calendar, own: Period, trigger: Date, to
     if i < start { calendar.years_in_order(fiscal, i, start) }
     if i > start { calendar.years_in_order(fiscal, start, i) }
     if i >= end { calendar.years_in_order(fiscal, end - 1, i) }
-    calendar.dates_in_order(years[i].last_day, own.year.first_day)
-    calendar.dates_in_order(own.year.last_day, years[i].last_day)
-    calendar.dates_in_order(to.year.last_day, years[i].last_day)
   }
 
   none_unusual(years[..start], trigger, to.last_day)
@@ -220,7 +211,6 @@ proof fn start_needs_room(fiscal: Calendar, rule: Rule, trigger: Date, own: Peri
   } by {
     start_is_fixed(fiscal, rule, trigger, own, from)
     calendar.is_inside(fiscal, from)
-    calendar.dates_in_order(own.last_day, from.first_day)
   }
 }
 
@@ -256,7 +246,6 @@ proof fn end_is_fixed(
     if is_same_period(fiscal, from, years, other) { other == same }
   } by {
     calendar.periods_in_order(fiscal, same, other)
-    calendar.periods_in_order(fiscal, other, same)
   }
 }
 
@@ -295,8 +284,6 @@ proof fn one_end(
     end_is_fixed(fiscal, from, years, same, a, a_is_extended)
     end_is_fixed(fiscal, from, years, same, b, b_is_extended)
     calendar.periods_apart(fiscal, a, b)
-    calendar.dates_in_order(a.last_day, b.first_day)
-    calendar.dates_in_order(b.last_day, a.first_day)
   }
 }
 
@@ -313,5 +300,5 @@ proof fn cutoff_needs_end(fiscal: Calendar, rule: Rule, trigger: Date, from: Per
 
 proof fn is_an_end(fiscal: Calendar, from: Period, years: Int, to: Period, is_extended: Bool) {
   require is_end(fiscal, from, years, to, is_extended)
-  claim has_end(fiscal, from, years) by { unfold has_end(fiscal, from, years) }
+  claim has_end(fiscal, from, years)
 }

@@ -35,13 +35,28 @@ The cutoff is the close of the same period COUNT fiscal years later. If a transi
 - `transition` is optional. It has to start the day after an old year end, last from 1 to 363 `days`, and finish on a `new_year_end`.
 
 ## What's checked
-**Proved,** of every cutoff that's placed, whatever the C calendar in c/ answers:
-- It's at least the rule's number of calendar years after the trigger.
-- It's at least 52 weeks for each year after the close that it's counted from.
-- It's never before the close that it's counted to, and is only later as far as the calendar years need.
+### Checked as it runs
+Nothing is proved about the C calendar in c/, so its answers are checked as they arrive. If one fails, the program stops with exit code 101, and a report may be cut short.
+- At the start, each fiscal year starts the day after the last one ends, and lasts 52 weeks, 53 weeks or the declared transition length. It's proved that there's no way to a cutoff without this check.
+- On every call, the period is the one that was asked for, is in one of those years, and has the 4-4-5 dates for its kind and number. C can't say that there's no such period if those years have one.
+
+### Proved
+These hold for any years and periods that pass those checks, as long as the program doesn't stop. A **cutoff** (src/cutoff_rule.stet has the exact rule):
+- is at least the rule's number of calendar years after the trigger.
+- is counted from the year, quarter or month that the trigger is in, as the rule says, or with `after`, from the next one.
+- is counted to the same period COUNT fiscal years later, if that gives 52 weeks for each year and the 53rd weeks in between. Otherwise it's counted to the first close that does. That only happens across a transition, and takes it one fiscal year further at most.
+- is never before the close that it's counted to, and is only later as far as the calendar years need.
+- lists, for its notes, just the 53-week and transition years that end between the trigger and that close.
+- is the only one that meets all this, so the same rule and trigger always give the same cutoff on the same years. It's refused only if the calendar has none that does.
 
 Placing a cutoff can't read the clock, a file or anything else but the C calendar.
 
-**Checked on every run,** before any cutoff: each fiscal year from C starts the day after the last one ends, and lasts 52 weeks, 53 weeks or the declared transition length. If not, the program stops.
+A **rule** is accepted exactly when its words fit the grammar above, and gets the period, start and count that they say. So an unknown unit or period name is always refused.
 
-**Only tested:** that the C calendar's dates are right, that the right periods are chosen and the transition's whole shortfall is made up (all against a plain model), that a valid rule gets a cutoff and the same one each time, that rules are read correctly and unknown words refused, the notes, and reading and printing records.
+Each row that the CSV reader finds after the header becomes a **record**. Unless the output fails, each record gives the CSV writer one row, in order. That row has the record's own id, trigger and rule, and then the date of its cutoff, or a reason if it has none.
+
+### Only tested
+- That the settings are read correctly, that each year ends on the day that they say and is named for it, and that C builds the same years on each run, up to 9999. The check of the 4-4-5 dates is itself only tested. A plain model in src/model.tests checks the dates, the periods and the notes.
+- Splitting a rule into lowercase words, the list of events, and which number a count's word or digits stand for. The proof takes those from the code.
+- Reading CSV and finding each record's cells by their columns' names.
+- All that's printed: the wording of periods, notes and reasons, the CSV itself, the output of `date`, and the exit codes.

@@ -135,6 +135,17 @@ test "a file that can't be used prints no cutoffs" with scenarios {
   })
 }
 
+test "--rule can't override a rule column whose name has a character that doesn't show"
+    with scenarios {
+  // A no-break space comes from pasted text, and a byte-order mark from joining two exports.
+  name = each("rule\u{a0}", "\u{feff}rule")
+  input = "id,trigger,{name}\nA,2019-03-15,fiscal year end plus 30\n"
+  with_tool(() => {
+    expect run_records(input, "--rule 'fiscal year end plus 1'")
+      == failure(2, "in.csv: it has a rule column, so --rule can't be used")
+  })
+}
+
 test "a cell can't run as a spreadsheet's formula" with scenarios {
   with_tool(() => {
     report = run_records("id,trigger,rule\n=1+1,2019-03-15,fiscal year end plus 1").stdout

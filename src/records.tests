@@ -1,0 +1,58 @@
+// A column is found by its name as a person sees it. One that was missed would be ignored, and its
+// records could get another rule or trigger with no warning.
+
+// Some of each sort, written out here so as not to depend on the library that the code uses.
+const spaces: [Str] = [" ", "\t", "\r\n", "\u{85}", "\u{a0}", "\u{2009}", "\u{202f}", "\u{3000}"]
+
+const invisibles: [Str] = [
+  "\u{ad}",
+  "\u{200b}",
+  "\u{200d}",
+  "\u{200e}",
+  "\u{202a}",
+  "\u{2060}",
+  "\u{fe0f}",
+  "\u{feff}",
+]
+
+type Pick = Int where 0 <= it <= 7
+
+// A change to a name that leaves it reading the same.
+type Disguise = capital(Pick) | space_before(Pick) | space_after(Pick) | invisible(Pick, Pick)
+
+fn disguised(name: Str, disguises: [Disguise]) -> Text {
+  var pieces: List<Text> = name.char_list().map(letter => "{letter}")
+  for disguise in disguises {
+    match disguise {
+      :capital(at) => pieces[at % pieces.size] = pieces[at % pieces.size].upper_ascii()
+      :space_before(which) => pieces.insert(0, spaces[which])
+      :space_after(which) => pieces.push(spaces[which])
+      :invisible(which, at) => pieces.insert(at % (pieces.size + 1), invisibles[which])
+    }
+  }
+
+  "\"" + pieces.join("") + "\""
+}
+
+// The first record's cells, or why the file is refused.
+fn reading(header: Str, row: Str, common_rule: Str? = none) -> Text {
+  all = parse("{header}\n{row}\n", common_rule) catch e { return e.reason }
+  "{all[0].id} {all[0].trigger} {all[0].rule}"
+}
+
+test "columns are found however their names are disguised" (disguises: List<Disguise>) {
+  header = ["id", "trigger", "rule"].map(name => disguised(name, disguises)).join(",")
+  expect reading(header, "A,B,C") == "A B C"
+  expect reading(header, "A,B,C", "D") == "it has a rule column, so --rule can't be used"
+}
+
+test "a second column that reads the same is refused" (disguises: List<Disguise>) {
+  name = each("id", "trigger", "rule")
+  expect reading("id,trigger,rule,{disguised(name, disguises)}", "A,B,C,D")
+    == "two columns are named {name}"
+}
+
+test "a column that reads differently is still ignored" (disguises: List<Disguise>) {
+  name = each("rules", "rule id", "ru le", "r\u{fc}le", "id#", "trigger event")
+  expect reading("id,trigger,rule,{disguised(name, disguises)}", "A,B,C,D") == "A B C"
+}

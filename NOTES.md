@@ -20,7 +20,8 @@
 - A trigger on February 29 has its anniversary on March 1 in a year with no February 29.
 - A 53-week or transition year gets a note if its last day is between the trigger and the close that's counted to, inclusive. A cutoff that was moved later gets a note too.
 - The calendar ends with the last fiscal year that ends by 9999-12-31. A trigger outside it, a count that runs past it, or an anniversary after 9999, is refused.
-- Column names ignore capitals and surrounding spaces, and other columns are ignored. A file with a rule column can't also have `--rule`, and a blank rule is refused.
+- Column names ignore capitals, surrounding spaces of any kind and invisible characters, and other columns are ignored. A file with a rule column can't also have `--rule`, and a blank rule is refused.
+- In a rule or around a trigger, only ASCII spaces count as spaces, so a no-break space gets it refused.
 - A blank line in a CSV file isn't a record, but a row of empty cells is, and is refused.
 - A CSV file with broken quoting or a row of the wrong width is refused whole, and nothing is printed.
 - In the report, a cell that a spreadsheet could run as a formula starts with `'`.

@@ -2,6 +2,7 @@
 
 import csv
 import time { Date }
+import unicode
 import ./calendar { Calendar }
 import ./cutoffs { Cutoff }
 import ./rules
@@ -15,8 +16,15 @@ pub data BadFile { reason: Text }
 // Why one record has no cutoff.
 pub data Refusal { reason: Text }
 
+// A column's name as a person reads it. A column that's missed is ignored, so a character that
+// doesn't show mustn't hide one.
+fn column_name(cell: Str) -> Text {
+  visible = unicode.split_where(cell, unicode.is_default_ignorable).join("")
+  unicode.name_key(visible)
+}
+
 fn find_column(header: [Text], name: Str) -> Int? {
-  names = header.map(cell => cell.trim().lower_ascii())
+  names = header.map(cell => column_name(cell))
   if names.count(other => other == name) > 1 {
     fail BadFile { reason: "two columns are named {name}" }
   }

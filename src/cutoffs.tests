@@ -1,7 +1,7 @@
 import ./calendar { PeriodKind }
 import ./model
 import ./samples { Company, day, mover, retailer, shifted }
-import ./settings { Settings, YearEnd }
+import ./settings { Settings, Transition, YearEnd }
 
 // The cutoff, the periods' names and the notes, on one line.
 fn outcome(company: Settings, rule: Str, trigger: Str) -> Text {
@@ -50,6 +50,31 @@ test "a trigger inside the transition year" {
     == "2021-06-26; TY2018/1; FY2021/1; {transition_note}"
   expect outcome(mover, "fiscal quarter end plus 3", "2018-03-01")
     == "2021-06-26; TY2018/1; FY2021/4; {made_up}"
+}
+
+// The next three are the examples in the open questions of NOTES.md.
+test "the period after a trigger can be the transition year itself" {
+  rule = "close of the fiscal year after termination plus three"
+  expect outcome(retailer, rule, "2018-02-03").starts_with("2022-01-29; FY2019/1; FY2022/1; ")
+  expect outcome(mover, rule, "2018-02-03").starts_with("2021-06-26; TY2018/1; FY2021/1; ")
+}
+
+test "a transition that's only a few days short still adds a whole period" {
+  year_end = YearEnd { method: :nearest, weekday: :wednesday, month: :july }
+  new_year_end = YearEnd { method: :last, weekday: :saturday, month: :july }
+  transition = Transition { first_day: day("2017-08-03"), days: 360, new_year_end }
+  company = Settings { first_year: 2013, year_end, transition }
+  (rule, trigger) = ("fiscal year end plus seven", "2014-01-15")
+  expect outcome(company, rule, trigger).starts_with("2022-07-30; FY2014/1; FY2022/1; ")
+  expect outcome(Settings { ..company, transition: none }, rule, trigger)
+    .starts_with("2021-07-28; FY2014/1; FY2021/1; ")
+  expect outcome(company, "fiscal year end plus 0", "2021-01-15").starts_with("2021-07-31; FY2021/")
+}
+
+test "a 53rd week that only the extension passes isn't owed" {
+  expect outcome(mover, "fiscal month end plus 7", "2017-06-26")
+    == "2024-07-27; FY2018/6; FY2025/1; FY2018 has 53 weeks; {transition_note}; FY2024 has 53 weeks; "
+      + "counted to a later close to make up for the transition"
 }
 
 test "52-week years don't shorten it either" {

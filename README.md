@@ -1,6 +1,6 @@
 # Fiscal Cutoff Calendar
 
-Places retention cutoffs, such as "fiscal year end plus seven", on a 52-53 week fiscal calendar with 4-4-5 quarters. Neither a 52-week year nor a short transition year shortens retention. The cutoff is the last day on which a record has to be kept.
+Places retention cutoffs, such as "fiscal year end plus seven", on a 52-53 week fiscal calendar with 4-4-5 quarters. The cutoff is the last day on which a record has to be kept. Neither a 52-week year nor a short transition year can make it less than the rule's number of calendar years after the trigger.
 
 ## Running it
 Build it with `stet build`, which needs a C compiler. Keep tmp/main.foreign beside the program.
@@ -15,14 +15,14 @@ Build it with `stet build`, which needs a C compiler. Keep tmp/main.foreign besi
 
 `records` reads a CSV file in UTF-8 with the columns `id`, `trigger` (YYYY-MM-DD) and `rule`, and prints a CSV row for each record. If the file has no rule column, give one rule for all of it with `--rule`. A refused record, like the last one in that example, gets a reason in place of a cutoff.
 
-It exits with 1 if it refused a rule or a trigger, and with 2 if it couldn't use the command line or a whole file.
+It exits with 1 if it refused a rule or a trigger, with 2 if it couldn't use the command line or a whole file, and with 101 if it couldn't finish its output.
 
 ## Rules
     fiscal PERIOD end plus COUNT [[fiscal] years]
     close of [the] fiscal PERIOD [of|after [the] EVENT] plus COUNT [[fiscal] years]
 
 - PERIOD is `year`, `quarter` or `month`. COUNT is in digits, or in words up to `ninety-nine`.
-- The years are counted from the period that the trigger is in, or with `after`, from the next one.
+- The years are counted from the period that the trigger is in, or with `after`, from the next one. That may be a transition year, or a period that one cuts short, and then the count starts sooner than it would in an ordinary year.
 - EVENT only names the trigger: `trigger`, `termination`, `separation`, `retirement`, `creation`, `completion`, `closure`, `expiration`, `expiry`, `settlement`, `payment`, `filing` or `disposal`.
 - Capitals don't matter. `end` and `close` mean the same, as do `plus` and `+`, and `year` and `years` after a count. Any other word is refused.
 
@@ -44,7 +44,7 @@ Nothing is proved about the C calendar in c/, so its answers are checked as they
 These hold for any years and periods that pass those checks, as long as the program doesn't stop. A **cutoff** (src/cutoff_rule.stet has the exact rule):
 - is at least the rule's number of calendar years after the trigger.
 - is counted from the year, quarter or month that the trigger is in, as the rule says, or with `after`, from the next one.
-- is counted to the same period COUNT fiscal years later, if that gives 52 weeks for each year and the 53rd weeks in between. Otherwise it's counted to the first close that does. That only happens across a transition, and takes it one fiscal year further at most.
+- is counted to the same period COUNT fiscal years later, if that gives 52 weeks for each year and the 53rd weeks up to that period. Otherwise it's counted to the first close that gives that many weeks. That only happens across a transition, and takes it one fiscal year further at most.
 - is never before the close that it's counted to, and is only later as far as the calendar years need.
 - lists, for its notes, just the 53-week and transition years that end between the trigger and that close.
 - is the only one that meets all this, so the same rule and trigger always give the same cutoff on the same years. It's refused only if the calendar has none that does.
@@ -53,10 +53,10 @@ Placing a cutoff can't read the clock, a file or anything else but the C calenda
 
 A **rule** is accepted exactly when its words fit the grammar above, and gets the period, start and count that they say. So an unknown unit or period name is always refused.
 
-Each row that the CSV reader finds after the header becomes a **record**. Unless the output fails, each record gives the CSV writer one row, in order. That row has the record's own id, trigger and rule, and then the date of its cutoff, or a reason if it has none.
+Each row that the CSV reader finds after the header becomes a **record**. Unless the output fails, one row is made for each record, in order. That row has the record's own id, trigger and rule, and then the date of its cutoff, or a reason if it has none.
 
 ### Only tested
 - That the settings are read correctly, that each year ends on the day that they say and is named for it, and that C builds the same years on each run, up to 9999. The check of the 4-4-5 dates is itself only tested. A plain model in src/model.tests checks the dates, the periods and the notes.
 - Splitting a rule into lowercase words, the list of events, and which number a count's word or digits stand for. The proof takes those from the code.
-- Reading CSV and finding each record's cells by their columns' names.
+- Reading CSV, finding each record's cells by their columns' names, and handing the records on to the report and its rows to the CSV writer.
 - All that's printed: the wording of periods, notes and reasons, the CSV itself, the output of `date`, and the exit codes.

@@ -52,11 +52,10 @@ test "a trigger inside the transition year" {
     == "2021-06-26; TY2018/1; FY2021/4; {made_up}"
 }
 
-// The next three are the examples in the open questions of NOTES.md.
-test "the period after a trigger can be the transition year itself" {
+test "the year after a trigger is never the transition year" {
   rule = "close of the fiscal year after termination plus three"
   expect outcome(retailer, rule, "2018-02-03").starts_with("2022-01-29; FY2019/1; FY2022/1; ")
-  expect outcome(mover, rule, "2018-02-03").starts_with("2021-06-26; TY2018/1; FY2021/1; ")
+  expect outcome(mover, rule, "2018-02-03").starts_with("2022-06-25; FY2019/1; FY2022/1; ")
 }
 
 test "a transition that's only a few days short still adds a whole period" {

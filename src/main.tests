@@ -33,6 +33,53 @@ test "one rule and trigger" with scenarios {
   })
 }
 
+test "a short year isn't the year after a trigger" with scenarios {
+  rule = "close of the fiscal year after termination plus three"
+  stdout = """
+    Cutoff:       2022-06-25
+    Counted from: FY2019 (2018-07-01 to 2019-06-29)
+    Counted to:   FY2022 (2021-06-27 to 2022-06-25)
+    Note:         FY2018 has 53 weeks
+    Note:         TY2018 is a transition year of 147 days
+    Note:         passed over TY2018 because it is short
+
+    """
+  with_tool(() => {
+    expect run_command("-c company.json date '{rule}' 2018-02-03") == CommandResult { stdout }
+  })
+}
+
+test "a short quarter isn't the quarter after a trigger" with scenarios {
+  rule = "close of the fiscal quarter after termination plus three"
+  stdout = """
+    Cutoff:       2021-09-25
+    Counted from: FY2019 Q1 (2018-07-01 to 2018-09-29)
+    Counted to:   FY2022 Q1 (2021-06-27 to 2021-09-25)
+    Note:         TY2018 is a transition year of 147 days
+    Note:         passed over TY2018 Q2 because it is short
+
+    """
+  with_tool(() => {
+    expect run_command("-c company.json date '{rule}' 2018-05-05") == CommandResult { stdout }
+  })
+}
+
+test "a short month isn't the month after a trigger" with scenarios {
+  rule = "close of the fiscal month after payment plus 0"
+  stdout = """
+    Cutoff:       2018-06-23
+    Counted from: FY2019 M1 (2018-05-27 to 2018-06-23)
+    Counted to:   FY2019 M1 (2018-05-27 to 2018-06-23)
+    Note:         TY2018 is a transition year of 112 days
+    Note:         passed over TY2018 M4 because it is short
+
+    """
+  with_tool(() => {
+    write_file("may.json", company.replace("147", "112").replace("june", "may"))
+    expect run_command("-c may.json date '{rule}' 2018-04-15") == CommandResult { stdout }
+  })
+}
+
 test "a rule or a trigger that's refused" with scenarios {
   with_tool(() => {
     expect run_command("-c company.json date 'fiscal year end plus 7 moons' 2016-12-01")
@@ -99,6 +146,30 @@ test "a refused record keeps its row, and the others are still placed" with scen
   with_tool(() => {
     expect run_records(input) == CommandResult { exit_code: 1, stdout, stderr }
   })
+}
+
+test "records around the transition pass over only a short period that comes next" with scenarios {
+  input = """
+    id,trigger,rule
+    A,2017-01-28,close of the fiscal year after termination plus three
+    B,2017-01-29,close of the fiscal year after termination plus three
+    C,2018-02-04,close of the fiscal year after termination plus three
+    D,2018-02-03,close of the fiscal quarter after termination plus three
+    E,2018-05-06,close of the fiscal quarter after termination plus three
+    F,2018-06-02,close of the fiscal month after termination plus three
+    G,2018-05-06,close of the fiscal quarter of termination plus three
+    """
+  stdout = header + """
+    A,2017-01-28,close of the fiscal year after termination plus three,2021-06-26,FY2018 (2017-01-29 to 2018-02-03),FY2021 (2020-06-28 to 2021-06-26),"FY2018 has 53 weeks; TY2018 is a transition year of 147 days; counted to a later close to make up for the transition",""
+    B,2017-01-29,close of the fiscal year after termination plus three,2022-06-25,FY2019 (2018-07-01 to 2019-06-29),FY2022 (2021-06-27 to 2022-06-25),"FY2018 has 53 weeks; TY2018 is a transition year of 147 days; passed over TY2018 because it is short",""
+    C,2018-02-04,close of the fiscal year after termination plus three,2022-06-25,FY2019 (2018-07-01 to 2019-06-29),FY2022 (2021-06-27 to 2022-06-25),TY2018 is a transition year of 147 days,
+    D,2018-02-03,close of the fiscal quarter after termination plus three,2021-06-26,TY2018 Q1 (2018-02-04 to 2018-05-05),FY2021 Q4 (2021-03-28 to 2021-06-26),"FY2018 has 53 weeks; TY2018 is a transition year of 147 days; counted to a later close to make up for the transition",""
+    E,2018-05-06,close of the fiscal quarter after termination plus three,2021-09-25,FY2019 Q1 (2018-07-01 to 2018-09-29),FY2022 Q1 (2021-06-27 to 2021-09-25),TY2018 is a transition year of 147 days,
+    F,2018-06-02,close of the fiscal month after termination plus three,2021-06-26,TY2018 M5 (2018-06-03 to 2018-06-30),FY2021 M12 (2021-05-23 to 2021-06-26),"TY2018 is a transition year of 147 days; counted to a later close to make up for the transition",""
+    G,2018-05-06,close of the fiscal quarter of termination plus three,2021-06-26,TY2018 Q2 (2018-05-06 to 2018-06-30),FY2021 Q4 (2021-03-28 to 2021-06-26),"TY2018 is a transition year of 147 days; counted to a later close to make up for the transition",""
+
+    """
+  with_tool(() => { expect run_records(input) == CommandResult { stdout } })
 }
 
 test "a spreadsheet's export, with one rule for all of it" with scenarios {

@@ -8,8 +8,33 @@ spec fn has_served(trigger: Date, years: Int, date: Date) -> Bool {
   date.day >= trigger.day
 }
 
+// The weeks that this period has in a 52-week year.
+spec fn usual_weeks(period: Period) -> Int {
+  match period.kind {
+    :year => 52
+    :quarter => 13
+    :month => if period.number % 3 == 0 { 5 } else { 4 }
+  }
+}
+
+spec fn is_full_length(period: Period) -> Bool {
+  time.days_between(period.first_day, period.last_day) + 1 >= usual_weeks(period) * 7
+}
+
+// Whether `period` is of the same kind as `from`, and starts after `date` but before `from` does.
+spec fn starts_between(fiscal: Calendar, date: Date, from: Period, period: Period) -> Bool {
+  fiscal.has(period) and period.kind == from.kind and date < period.first_day < from.first_day
+}
+
+// Whether `from` is the first full-length period of its kind that starts after this close.
+spec fn is_first_full_after(fiscal: Calendar, close: Date, from: Period) -> Bool {
+  close < from.first_day and is_full_length(from) and every other: Period {
+    if starts_between(fiscal, close, from, other) { not is_full_length(other) }
+  }
+}
+
 // Whether `from` is the period that the rule counts from: the one that the trigger is in, or with
-// "after", the one that starts on the day after that one closes.
+// "after", the first full-length one that starts after that one closes.
 spec fn is_start(fiscal: Calendar, rule: Rule, trigger: Date, from: Period) -> Bool {
   opaque
   fiscal.has(from) and from.kind == rule.period and match rule.start {
@@ -18,7 +43,7 @@ spec fn is_start(fiscal: Calendar, rule: Rule, trigger: Date, from: Period) -> B
       fiscal.has(own)
         and own.kind == rule.period
         and own.first_day <= trigger <= own.last_day
-        and time.days_between(own.last_day, from.first_day) == 1
+        and is_first_full_after(fiscal, own.last_day, from)
     }
   }
 }

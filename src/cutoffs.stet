@@ -88,6 +88,12 @@ pub fn place(fiscal: Calendar, rule: Rule, trigger: Date) -> Cutoff uses Fiscal 
   // With "after", no day up to the trigger counts toward the years.
   claim if succeeds and rule.start is :next_period { result.counted_from.first_day > trigger }
 
+  // With "after", a record is kept for a whole ordinary period on top of its years.
+  claim if succeeds and rule.start is :next_period {
+    time.days_between(trigger, result.date)
+      >= (usual_weeks(result.counted_from) + rule.years * 52) * 7
+  }
+
   // Whatever the C calendar answers, retention isn't shortened.
   claim if succeeds { has_served(trigger, rule.years, result.date) }
   claim if succeeds { result.date >= result.counted_to.last_day }

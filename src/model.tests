@@ -13,7 +13,9 @@ pub data Close {
   year: Int,  // The calendar's first year is 1.
   number: Int,
   date: Date,
+  name: Text,
   shown: Text,
+  is_short: Bool,
   ends_week_53: Bool,
   year_note: Text?,  // This is only on the last close of a 53-week or transition year.
 }
@@ -76,11 +78,14 @@ pub fn closes(company: Settings, kind: PeriodKind, years: Int) -> List<Close> {
       usual = shifted(previous, 7 * weeks[number - 1])
       is_last = number == weeks.size or usual >= end.date
       date = if is_last { end.date } else { usual }
+      name = "{end.name}{label(kind, number)}"
       all.push(Close {
         year,
         number,
         date,
-        shown: "{end.name}{label(kind, number)} ({shifted(previous, 1)} to {date})",
+        name,
+        shown: "{name} ({shifted(previous, 1)} to {date})",
+        is_short: date < usual,
         ends_week_53: is_last and days == 53 * 7,
         year_note: if is_last { note_on(end.name, days) } else { none },
       })
@@ -95,7 +100,12 @@ pub fn closes(company: Settings, kind: PeriodKind, years: Int) -> List<Close> {
 
 pub fn answer(all: [Close], rule: Rule, trigger: Date) -> Answer {
   own = all.find_where(close => close.date >= trigger) else panic("the model has enough years")
-  from = all[if rule.start is :next_period { own + 1 } else { own }]
+  from = match rule.start {
+    :own_period => all[own]
+    :next_period => all[own + 1..].first_where(close => not close.is_short)
+      else panic("the model has enough years")
+  }
+
   same = all.last_where(
     close => close.year == from.year + rule.years and close.number <= from.number
   ) else panic("the model has enough years")
@@ -115,6 +125,10 @@ pub fn answer(all: [Close], rule: Rule, trigger: Date) -> Answer {
   var notes = List<Text>()
   for close in all {
     if close.year_note is some(note) and trigger <= close.date <= to.date { notes.push(note) }
+  }
+
+  for close in all[own + 1..] {
+    if close.date < from.date { notes.push("passed over {close.name} because it is short") }
   }
 
   if to.date != same.date {

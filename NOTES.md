@@ -2,7 +2,6 @@
 
 ## Open questions
 - **Which quarter is "the fiscal quarter after termination"?** It could be the one that the termination falls in, whose close comes after it, or the next one. We take the next one, which keeps records longer. "The fiscal quarter of termination" gives the other.
-- **Can the transition year be "the fiscal year after termination"?** We say yes, so here a transition does bring a cutoff forward, though never below the calendar-year minimum. For the example company, that year "plus three" from 2018-02-03 ends on 2021-06-26, and would end on 2022-01-29 if the year end hadn't moved. The same goes for a quarter or a month that the transition cuts short. The alternative is to count from the next full-length period.
 - **Does the transition year count as one of the seven?** If it did, the calendar-year minimum alone would let "quarter close plus three" end about two and a half years after that close. So the two closes also have to be 52 weeks apart for each year, plus the 53rd weeks up to the same period that many years on, and we go on to the first later close that's that far on if they aren't.
   - That can keep a record a year longer to make up for a few days. Say a 360-day transition from 2017-08-03 moves the year end from the Wednesday nearest July 31 to July's last Saturday. "Fiscal year end plus seven" from 2014-01-15 then ends on 2022-07-30, although the seventh close, 2021-07-31, is already later than the old calendar's. The alternative is to stop at a close that's the full calendar years after the first.
   - A 53rd week that's only passed on the way to the later close isn't owed. For the example company, "fiscal month end plus 7" from 2017-06-26 ends on 2024-07-27, and would end a fiscal month later if it were.
@@ -19,12 +18,13 @@
 4. A rule with an unknown unit or period name is refused, not guessed.
 5. The same rule and trigger always give the same cutoff, on the same calendar.
 6. Every record in a file gets a cutoff or a reason why not. None is dropped.
+7. With "after", the years are counted from the first full-length period that starts after the trigger's own period closes. Passing over a short period never makes a cutoff earlier.
 
 ## Other rules
 - The 53rd week goes in the year's last month, so that quarter is 4-4-6.
 - A transition year is named like TY2018. Its quarters and months run as usual from its first day, and the last is cut short. A company can have only one.
 - A trigger on February 29 has its anniversary on March 1 in a year with no February 29.
-- A 53-week or transition year gets a note if its last day is between the trigger and the close that's counted to, inclusive. A cutoff that was moved later gets a note too.
+- A 53-week or transition year gets a note if its last day is between the trigger and the close that's counted to, inclusive. After those comes a note for a short period that was passed over, and then one for each way in which the cutoff was moved later.
 - The calendar ends with the last fiscal year that ends by 9999-12-31. A trigger outside it, a count that runs past it, or an anniversary after 9999, is refused.
 - Column names ignore capitals, surrounding spaces of any kind and invisible characters, and other columns are ignored. A file with a rule column can't also have `--rule`, and a blank rule is refused.
 - In a rule or around a trigger, only ASCII spaces count as spaces, so a no-break space gets it refused.

@@ -22,7 +22,9 @@ It exits with 1 if it refused a rule or a trigger, with 2 if it couldn't use the
     close of [the] fiscal PERIOD [of|after [the] EVENT] plus COUNT [[fiscal] years]
 
 - PERIOD is `year`, `quarter` or `month`. COUNT is in digits, or in words up to `ninety-nine`.
-- The years are counted from the period that the trigger is in, or with `after`, from the next one. That may be a transition year, or a period that one cuts short, and then the count starts sooner than it would in an ordinary year.
+- The years are counted from the period that the trigger is in, or with `after`, from the next full-length one. A short period is passed over, and the cutoff gets a note that says so.
+- A period is short if it has fewer days than the same period of a 52-week year. So a transition year always is, and its last quarter or last month may be.
+- A trigger inside a short period still belongs to it, since the books really closed then. Such a cutoff can be sooner than on the old calendar, though never below the calendar-year minimum.
 - EVENT only names the trigger: `trigger`, `termination`, `separation`, `retirement`, `creation`, `completion`, `closure`, `expiration`, `expiry`, `settlement`, `payment`, `filing` or `disposal`.
 - Capitals don't matter. `end` and `close` mean the same, as do `plus` and `+`, and `year` and `years` after a count. Any other word is refused.
 
@@ -43,10 +45,11 @@ Nothing is proved about the C calendar in c/, so its answers are checked as they
 ### Proved
 These hold for any years and periods that pass those checks, as long as the program doesn't stop. A **cutoff** (src/cutoff_rule.stet has the exact rule):
 - is at least the rule's number of calendar years after the trigger.
-- is counted from the year, quarter or month that the trigger is in, as the rule says, or with `after`, from the next one.
+- is counted from the year, quarter or month that the trigger is in, as the rule says, or with `after`, from the first full-length one that starts after that one closes.
+- with `after`, is at least a whole ordinary period, plus 52 weeks for each year, after the trigger. Passing over a short period never ends the count sooner than counting from it would.
 - is counted to the same period COUNT fiscal years later, if that gives 52 weeks for each year and the 53rd weeks up to that period. Otherwise it's counted to the first close that gives that many weeks. That only happens across a transition, and takes it one fiscal year further at most.
 - is never before the close that it's counted to, and is only later as far as the calendar years need.
-- lists, for its notes, just the 53-week and transition years that end between the trigger and that close.
+- lists, for its notes, just the 53-week and transition years that end between the trigger and that close, and the short period that was passed over, if there was one.
 - is the only one that meets all this, so the same rule and trigger always give the same cutoff on the same years. It's refused only if the calendar has none that does.
 
 Placing a cutoff can't read the clock, a file or anything else but the C calendar.

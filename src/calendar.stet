@@ -81,16 +81,21 @@ pub fn Period.stands_for(self, number: PeriodNumber) -> Bool {
   @number == number or (@number < number and @year.is_transition and @last_day == @year.last_day)
 }
 
-Period is Shown {
-  fn text(self) -> Text {
-    part = match @kind {
-      :year => ""
-      :quarter => " Q{@number}"
-      :month => " M{@number}"
-    }
+// Whether it has fewer days than the same period of a 52-week year.
+pub fn Period.is_short(self) -> Bool {
+  time.days_between(@year.first_day, @last_day) + 1 < @kind.days_in_first(@number)
+}
 
-    "{@year.name()}{part} ({@first_day} to {@last_day})"
+pub fn Period.name(self) -> Text {
+  match @kind {
+    :year => @year.name()
+    :quarter => "{@year.name()} Q{@number}"
+    :month => "{@year.name()} M{@number}"
   }
+}
+
+Period is Shown {
+  fn text(self) -> Text { "{@name()} ({@first_day} to {@last_day})" }
 }
 
 // The ways in which a declared transition can fail to join the years on either side of it.

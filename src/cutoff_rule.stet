@@ -33,19 +33,32 @@ spec fn is_first_full_after(fiscal: Calendar, close: Date, from: Period) -> Bool
   }
 }
 
-// Whether `from` is the period that the rule counts from: the one that the trigger is in, or with
-// "after", the first full-length one that starts after that one closes.
+// Whether the years are counted from `from`, for a trigger in `own`: from that period itself, or
+// with "after", from the first full-length one that starts after it closes.
+spec fn counts_from(fiscal: Calendar, start: rules.Start, own: Period, from: Period) -> Bool {
+  fiscal.has(from) and from.kind == own.kind and match start {
+    :own_period => from == own
+    :next_period => is_first_full_after(fiscal, own.last_day, from)
+  }
+}
+
+// Whether `from` is the period that the rule counts from.
 spec fn is_start(fiscal: Calendar, rule: Rule, trigger: Date, from: Period) -> Bool {
   opaque
-  fiscal.has(from) and from.kind == rule.period and match rule.start {
-    :own_period => from.first_day <= trigger <= from.last_day
-    :next_period => any own: Period {
-      fiscal.has(own)
-        and own.kind == rule.period
-        and own.first_day <= trigger <= own.last_day
-        and is_first_full_after(fiscal, own.last_day, from)
-    }
+  any own: Period {
+    fiscal.has(own)
+      and own.kind == rule.period
+      and own.first_day <= trigger <= own.last_day
+      and counts_from(fiscal, rule.start, own, from)
   }
+}
+
+// Whether `passed` is the only period that starts between `date` and `from`, or none if none does.
+spec fn is_passed_over(fiscal: Calendar, date: Date, from: Period, passed: Period?) -> Bool {
+  (if passed is some(period) { starts_between(fiscal, date, from, period) })
+    and every period: Period {
+      if starts_between(fiscal, date, from, period) { passed == period }
+    }
 }
 
 // Whether `same` is the same period as `from`, this many fiscal years later. In a transition year
@@ -131,6 +144,7 @@ spec fn unusual_between(years: [FiscalYear], first: Date, last: Date) -> [Fiscal
 pub spec fn is_cutoff(fiscal: Calendar, rule: Rule, trigger: Date, cutoff: Cutoff) -> Bool {
   close = cutoff.counted_to.last_day
   is_start(fiscal, rule, trigger, cutoff.counted_from)
+    and is_passed_over(fiscal, trigger, cutoff.counted_from, cutoff.passed_over)
     and is_end(fiscal, cutoff.counted_from, rule.years, cutoff.counted_to, cutoff.is_extended)
     and cutoff.unusual_years == unusual_between(fiscal.years, trigger, close)
     and cutoff.date >= close
@@ -150,4 +164,26 @@ pub proof fn cutoff_is_unique(fiscal: Calendar, rule: Rule, trigger: Date, a: Cu
   one_end(
     fiscal, a.counted_from, rule.years, a.counted_to, a.is_extended, b.counted_to, b.is_extended,
   )
+}
+
+// Passing over a short period never brings a cutoff forward: the same count from that period would
+// have ended no later.
+pub proof fn passing_over_is_no_sooner(
+  fiscal: Calendar,
+  rule: Rule,
+  trigger: Date,
+  cutoff: Cutoff,
+  short: Period,
+  short_end: Period,
+  is_extended: Bool,
+) {
+  require is_cutoff(fiscal, rule, trigger, cutoff), cutoff.passed_over == short
+  require is_end(fiscal, short, rule.years, short_end, is_extended)
+  claim short_end.last_day <= cutoff.counted_to.last_day
+
+  (from, to) = (cutoff.counted_from, cutoff.counted_to)
+  only_short_is_passed_over(fiscal, rule, trigger, from, short)
+  short_ends_transition(fiscal, short, from)
+  end_is_far_enough(fiscal, from, rule.years, to, cutoff.is_extended)
+  short_count_is_covered(fiscal, short, rule.years, short_end, is_extended, to)
 }

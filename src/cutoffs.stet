@@ -7,7 +7,8 @@ import ./calendar { Calendar, Fiscal, FiscalYear, Period, YearIndex, days_in_52_
 import ./rules { Rule, Years }
 
 pub data Cutoff {
-  date: Date,  // The last day on which the record has to be kept.
+  date: Date,            // The last day on which the record has to be kept.
+  passed_over: Period?,  // The period after the trigger's, if it was too short to count from.
   counted_from: Period,
   counted_to: Period,
   is_extended: Bool,  // The count went on to a later period, to make up for a transition year.
@@ -32,8 +33,35 @@ fn anniversary(trigger: Date, years: Years) -> Date? {
   Date.of(year, trigger.month, trigger.day) else Date.of(year, 3, 1)
 }
 
-// Finds the same period this many fiscal years later. If a transition year leaves that short of
-// full years, it finds the first period that isn't short, and also returns true.
+// Finds the period that the years are counted from, given the one that the trigger is in. It also
+// returns the short period that it passed over, if there was one.
+fn find_start(fiscal: Calendar, start: rules.Start, own: Period) -> (Period, Period?)? {
+  proved require fiscal.has(own)
+  claim if result is some((from, passed_over)) {
+    counts_from(fiscal, start, own, from)
+      and is_passed_over(fiscal, own.last_day, from, passed_over)
+  }
+
+  claim if result is none {
+    every from: Period { not counts_from(fiscal, start, own, from) }
+  }
+
+  if start is :own_period { return (own, none) }
+
+  proof calendar.all_inside(fiscal)
+  next = try fiscal.period_after(own)
+  proof calendar.none_between(fiscal, own, next)
+  if not next.is_short() { return (next, none) }
+
+  // A short period ends the only transition year, so the one after it is full length.
+  full = try fiscal.period_after(next)
+  proof calendar.none_between(fiscal, next, full)
+  proof short_ends_transition(fiscal, next, full)
+  (full, next)
+}
+
+// Finds the same period this many fiscal years later. If a transition year leaves that less than
+// full years, it finds the first period that makes them up, and also returns true.
 fn count_years(fiscal: Calendar, from: Period, years: Years) -> (Period, Bool)? {
   proved require fiscal.has(from)
   claim if result is some((to, is_extended)) { is_end(fiscal, from, years, to, is_extended) }
@@ -122,11 +150,9 @@ pub fn place(fiscal: Calendar, rule: Rule, trigger: Date) -> Cutoff uses Fiscal 
 
   proof start_needs_trigger(fiscal, rule, trigger)
   own_period = fiscal.period_containing(rule.period, trigger) else fail OutOfRange.trigger
-  proof start_needs_room(fiscal, rule, trigger, own_period)
-  counted_from = match rule.start {
-    :own_period => own_period
-    :next_period => fiscal.period_after(own_period) else fail OutOfRange.cutoff
-  }
+  proof start_is_fixed(fiscal, rule, trigger, own_period)
+  (counted_from, passed_over) =
+    find_start(fiscal, rule.start, own_period) else fail OutOfRange.cutoff
 
   proof cutoff_needs_end(fiscal, rule, trigger, counted_from)
   (counted_to, is_extended) =
@@ -140,6 +166,7 @@ pub fn place(fiscal: Calendar, rule: Rule, trigger: Date) -> Cutoff uses Fiscal 
   years = fiscal.years[own_period.year.index..=counted_to.year.index]
   Cutoff {
     date: if close < minimum { minimum } else { close },
+    passed_over,
     counted_from,
     counted_to,
     is_extended,
@@ -156,6 +183,10 @@ pub fn Cutoff.notes(self) -> List<Text> {
       "{year.name()} has 53 weeks"
     }
   })
+
+  if @passed_over is some(period) {
+    notes.push("passed over {period.name()} because it is short")
+  }
 
   if @is_extended {
     notes.push("counted to a later close to make up for the transition")

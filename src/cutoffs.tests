@@ -58,6 +58,21 @@ test "the year after a trigger is never the transition year" {
   expect outcome(mover, rule, "2018-02-03").starts_with("2022-06-25; FY2019/1; FY2022/1; ")
 }
 
+test "a month is short by its own usual length" {
+  rule = "close of the fiscal month after payment plus 0"
+  expect outcome(mover_by(56), rule, "2091-02-10").ends_with("transition year of 56 days")
+  expect outcome(mover_by(84), rule, "2091-03-10").ends_with("over TY2091 M3 because it is short")
+}
+
+test "a calendar that ends with a short period has no period after it to count from" {
+  new_year_end = YearEnd { method: :last, weekday: :saturday, month: :june }
+  transition = Transition { first_day: day("9999-01-31"), days: 147, new_year_end }
+  company = Settings { ..retailer, transition }
+  expect outcome(company, "end of the fiscal year of expiry plus 0", "9999-01-31")
+    .starts_with("9999-06-26; TY9999/1; ")
+  expect outcome(company, "end of the fiscal year after expiry plus 0", "9999-01-30") fails :cutoff
+}
+
 test "a transition that's only a few days short still adds a whole period" {
   year_end = YearEnd { method: :nearest, weekday: :wednesday, month: :july }
   new_year_end = YearEnd { method: :last, weekday: :saturday, month: :july }

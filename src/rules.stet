@@ -12,7 +12,7 @@ import ./calendar { PeriodKind }
 // No date is further than this from another.
 pub type Years = Int where 0 <= it <= 9999
 
-// Which period the years are counted from: the one that the trigger is in, or the one after that.
+// Which period the years are counted from: the one that the trigger is in, or the next full one.
 pub type Start = own_period | next_period
 
 pub data Rule { period: PeriodKind, start: Start, years: Years }

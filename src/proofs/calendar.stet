@@ -57,3 +57,25 @@ pub proof fn periods_apart(fiscal: Calendar, a: Period, b: Period) {
   periods_in_order(fiscal, a, b)
   periods_in_order(fiscal, b, a)
 }
+
+pub proof fn all_inside(fiscal: Calendar) {
+  claim every period: Period {
+    if fiscal.has(period) { period.last_day <= fiscal.last_day() }
+  } by {
+    is_inside(fiscal, period)
+  }
+}
+
+// If `next` starts the day after `period` closes, then it's the first to start after that close.
+pub proof fn none_between(fiscal: Calendar, period: Period, next: Period) {
+  require fiscal.has(next), time.days_between(period.last_day, next.first_day) == 1
+  claim every other: Period {
+    if fiscal.has(other) and other.kind == next.kind and period.last_day < other.first_day {
+      other == next or next.last_day < other.first_day
+    }
+  } by {
+    periods_apart(fiscal, next, other)
+    dates_in_order(period.last_day, other.first_day)
+    dates_in_order(other.first_day, next.first_day)
+  }
+}

@@ -183,34 +183,25 @@ proof fn start_needs_trigger(fiscal: Calendar, rule: Rule, trigger: Date) {
   }
 }
 
-// Only one period of each kind has the trigger, so every start is that one or the next.
-proof fn start_is_fixed(fiscal: Calendar, rule: Rule, trigger: Date, own: Period, from: Period) {
-  require fiscal.has(own),
-    own.kind == rule.period,
-    own.has(trigger),
-    is_start(fiscal, rule, trigger, from)
-  claim if rule.start is :own_period {
-    from == own
-  } else {
-    time.days_between(own.last_day, from.first_day) == 1
+// Only one period of each kind has the trigger, so every start goes by that one.
+proof fn start_is_fixed(fiscal: Calendar, rule: Rule, trigger: Date, own: Period) {
+  require fiscal.has(own), own.kind == rule.period, own.has(trigger)
+  claim every from: Period {
+    is_start(fiscal, rule, trigger, from) == counts_from(fiscal, rule.start, own, from)
+  }
+
+  claim every other: Period {
+    if fiscal.has(other) and other.kind == own.kind {
+      (trigger < other.first_day) == (own.last_day < other.first_day)
+    }
+  } by {
+    calendar.periods_apart(fiscal, own, other)
   }
 
   prove every other: Period {
     if fiscal.has(other) and other.kind == own.kind and other.has(trigger) { other == own }
   } by {
     calendar.periods_apart(fiscal, own, other)
-  }
-}
-
-proof fn start_needs_room(fiscal: Calendar, rule: Rule, trigger: Date, own: Period) {
-  require fiscal.has(own), own.kind == rule.period, own.has(trigger)
-  claim every from: Period {
-    if is_start(fiscal, rule, trigger, from) {
-      rule.start is :own_period or own.last_day != fiscal.last_day()
-    }
-  } by {
-    start_is_fixed(fiscal, rule, trigger, own, from)
-    calendar.is_inside(fiscal, from)
   }
 }
 
@@ -222,11 +213,112 @@ proof fn only_start(fiscal: Calendar, rule: Rule, trigger: Date, from: Period) {
     prove every own: Period {
       if fiscal.has(own) and own.kind == rule.period and own.has(trigger) { other == from }
     } by {
-      start_is_fixed(fiscal, rule, trigger, own, from)
-      start_is_fixed(fiscal, rule, trigger, own, other)
-      calendar.dates_in_order(from.first_day, other.first_day)
+      start_is_fixed(fiscal, rule, trigger, own)
+      prove counts_from(fiscal, rule.start, own, from)
+        and counts_from(fiscal, rule.start, own, other)
+      prove not starts_between(fiscal, own.last_day, from, other)
+      prove not starts_between(fiscal, own.last_day, other, from)
       calendar.periods_apart(fiscal, from, other)
     }
+  }
+}
+
+proof fn only_short_is_passed_over(
+  fiscal: Calendar,
+  rule: Rule,
+  trigger: Date,
+  from: Period,
+  passed: Period,
+) {
+  require is_start(fiscal, rule, trigger, from), starts_between(fiscal, trigger, from, passed)
+  claim fiscal.has(from) and not is_full_length(passed)
+
+  prove every own: Period {
+    if fiscal.has(own) and own.kind == passed.kind and own.has(trigger) {
+      own.last_day < passed.first_day
+    }
+  } by {
+    calendar.periods_apart(fiscal, own, passed)
+  }
+}
+
+// A short period is the last of the transition year, so every later one is full length.
+proof fn short_ends_transition(fiscal: Calendar, short: Period, later: Period) {
+  require fiscal.has(short), fiscal.has(later), later.kind == short.kind
+  require not is_full_length(short), short.first_day < later.first_day
+  claim short.year.is_transition and short.last_day == short.year.last_day
+  claim short.year.index < later.year.index and is_full_length(later)
+
+  calendar.periods_in_order(fiscal, later, short)
+  calendar.dates_in_order(short.last_day, short.year.last_day)
+  one_transition(fiscal, short.year.index, later.year.index)
+}
+
+proof fn end_is_far_enough(
+  fiscal: Calendar,
+  from: Period,
+  years: Int,
+  to: Period,
+  is_extended: Bool,
+) {
+  require fiscal.has(from), is_end(fiscal, from, years, to, is_extended)
+  claim fiscal.has(to) and to.kind == from.kind and to.year.index >= from.year.index + years
+
+  prove every same: Period {
+    if is_same_period(fiscal, from, years, same)
+        and makes_up(fiscal, from, years, same, to, is_extended) {
+      to.year.index >= same.year.index
+    }
+  } by {
+    calendar.periods_in_order(fiscal, to, same)
+    calendar.dates_in_order(to.last_day, same.last_day)
+  }
+}
+
+// A count from the transition's last day is over by the end of the fiscal year that many years on.
+proof fn short_count_is_covered(
+  fiscal: Calendar,
+  short: Period,
+  years: Int,
+  to: Period,
+  is_extended: Bool,
+  later: Period,
+) {
+  require fiscal.has(short), short.year.is_transition, short.last_day == short.year.last_day
+  require years >= 0, is_end(fiscal, short, years, to, is_extended)
+  require fiscal.has(later), later.kind == short.kind, later.year.index > short.year.index + years
+  claim to.last_day <= later.last_day
+
+  prove every same: Period {
+    if is_same_period(fiscal, short, years, same)
+        and makes_up(fiscal, short, years, same, to, is_extended) {
+      to.last_day <= later.last_day
+    }
+  } by {
+    (start, end) = (short.year.index, same.year.index)
+    extra_weeks_are_near(fiscal, short, same)
+    years_add_up(fiscal, short, same, end)
+    passed = fiscal.years[start..end]
+    prove fiscal.years[start..=end] == passed + [same.year]
+    prove extra_weeks(fiscal.years, short, same)
+      == extra_weeks(passed, short, same) + extra_weeks([same.year], short, same)
+    if start < end {
+      one_transition(fiscal, start, end)
+      prove every i in start + 1..end { not fiscal.years[i].is_transition } by {
+        one_transition(fiscal, start, i)
+      }
+
+      prove passed == [short.year] + fiscal.years[start + 1..end]
+      prove shortfall(fiscal.years[start + 1..end]) == 0
+      prove shortfall(passed) == 52 * 7 - short.year.days()
+    }
+
+    prove days_owed(fiscal, short, years, same)
+      <= time.days_between(short.last_day, same.year.last_day)
+    calendar.years_in_order(fiscal, end, later.year.index)
+    calendar.dates_in_order(to.first_day, later.first_day)
+    calendar.dates_in_order(same.last_day, later.last_day)
+    calendar.periods_apart(fiscal, to, later)
   }
 }
 

@@ -75,7 +75,5 @@ pub proof fn none_between(fiscal: Calendar, period: Period, next: Period) {
     }
   } by {
     periods_apart(fiscal, next, other)
-    dates_in_order(period.last_day, other.first_day)
-    dates_in_order(other.first_day, next.first_day)
   }
 }

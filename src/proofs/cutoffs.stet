@@ -194,8 +194,6 @@ proof fn start_is_fixed(fiscal: Calendar, rule: Rule, trigger: Date, own: Period
     if fiscal.has(other) and other.kind == own.kind {
       (trigger < other.first_day) == (own.last_day < other.first_day)
     }
-  } by {
-    calendar.periods_apart(fiscal, own, other)
   }
 
   prove every other: Period {
@@ -271,7 +269,6 @@ proof fn end_is_far_enough(
     }
   } by {
     calendar.periods_in_order(fiscal, to, same)
-    calendar.dates_in_order(to.last_day, same.last_day)
   }
 }
 
@@ -300,24 +297,18 @@ proof fn short_count_is_covered(
     years_add_up(fiscal, short, same, end)
     passed = fiscal.years[start..end]
     prove fiscal.years[start..=end] == passed + [same.year]
-    prove extra_weeks(fiscal.years, short, same)
-      == extra_weeks(passed, short, same) + extra_weeks([same.year], short, same)
     if start < end {
       one_transition(fiscal, start, end)
       prove every i in start + 1..end { not fiscal.years[i].is_transition } by {
         one_transition(fiscal, start, i)
       }
 
-      prove passed == [short.year] + fiscal.years[start + 1..end]
-      prove shortfall(fiscal.years[start + 1..end]) == 0
       prove shortfall(passed) == 52 * 7 - short.year.days()
     }
 
     prove days_owed(fiscal, short, years, same)
       <= time.days_between(short.last_day, same.year.last_day)
     calendar.years_in_order(fiscal, end, later.year.index)
-    calendar.dates_in_order(to.first_day, later.first_day)
-    calendar.dates_in_order(same.last_day, later.last_day)
     calendar.periods_apart(fiscal, to, later)
   }
 }

@@ -12,7 +12,7 @@
 - **Is the report for a spreadsheet, or for another program?** We guard against formulas and change nothing else. So a program sees the id -A1 as '-A1, while Excel may show 007 as 7 and garble accents. Either could be put right, at the other's cost.
 
 ## What must always hold
-1. A cutoff is never earlier than the same number of ordinary calendar years after the trigger.
+1. The cutoff that's printed, by either command, is never earlier than the rule's number of ordinary calendar years after that record's trigger.
 2. A transition year never shortens the count of years: a cutoff is at least 52 weeks for each year after the close that it's counted from. It's later than the close that it's counted to only as far as rule 1 needs.
 3. Each fiscal year starts the day after the previous one ends, and lasts 52 weeks, 53 weeks or the declared transition length.
 4. A rule with an unknown unit or period name is refused, not guessed.

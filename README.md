@@ -56,10 +56,13 @@ Placing a cutoff can't read the clock, a file or anything else but the C calenda
 
 A **rule** is accepted exactly when its words fit the grammar above, and gets the period, start and count that they say. So an unknown unit or period name is always refused.
 
+When `date` succeeds, the first line that it prints has the date of the cutoff for the rule and trigger that it was passed.
+
 Each row that the CSV reader finds after the header becomes a **record**. Unless the output fails, one row is made for each record, in order. That row has the record's own id, trigger and rule, and then the date of its cutoff, or a reason if it has none.
 
 ### Only tested
 - That the settings are read correctly, that each year ends on the day that they say and is named for it, and that C builds the same years on each run, up to 9999. The check of the 4-4-5 dates is itself only tested. A plain model in src/model.tests checks the dates, the periods and the notes.
 - Splitting a rule into lowercase words, the list of events, and which number a count's word or digits stand for. The proof takes those from the code.
 - Reading CSV, finding each record's cells by their columns' names, and handing the records on to the report and its rows to the CSV writer.
-- All that's printed: the wording of periods, notes and reasons, the CSV itself, the output of `date`, and the exit codes.
+- Reading the command line, and passing its rule and trigger on.
+- The rest of what's printed: the wording of periods, notes and reasons, the CSV itself, the other lines of `date`, and the exit codes.

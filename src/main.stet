@@ -3,7 +3,7 @@ import io
 import system
 import time { Date }
 import ./calendar { Calendar }
-import ./cutoffs
+import ./cutoffs { Cutoff }
 import ./records
 import ./rules
 import ./settings
@@ -56,6 +56,14 @@ fn parse_rule(text: Str) -> rules.Rule {
 }
 
 fn print_date(fiscal: Calendar, rule_text: Str, trigger: Date) {
+  // The first line that's printed has the date of this rule's cutoff for this trigger.
+  claim if succeeds {
+    rules.parse(rule_text) returns rule and io.printed() is some(output) and any cutoff: Cutoff {
+      cutoffs.is_cutoff(fiscal, rule, trigger, cutoff)
+        and output.starts_with("Cutoff:       {cutoff.date}\n")
+    }
+  }
+
   rule = parse_rule(rule_text)
   cutoff = cutoffs.place(fiscal, rule, trigger) catch e {
     fail Stop { exit_code: exit_refused, message: e.message }

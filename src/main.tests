@@ -80,6 +80,20 @@ test "a short month isn't the month after a trigger" with scenarios {
   })
 }
 
+test "the date that's printed is the anniversary, if the close is too early" with scenarios {
+  stdout = """
+    Cutoff:       2021-06-27
+    Counted from: FY2020 (2019-06-30 to 2020-06-27)
+    Counted to:   FY2021 (2020-06-28 to 2021-06-26)
+    Note:         kept 1 day past the fiscal close to make full calendar years
+
+    """
+  with_tool(() => {
+    expect run_command("-c company.json date 'fiscal year end plus 1' 2020-06-27")
+      == CommandResult { stdout }
+  })
+}
+
 test "a rule or a trigger that's refused" with scenarios {
   with_tool(() => {
     expect run_command("-c company.json date 'fiscal year end plus 7 moons' 2016-12-01")
@@ -242,10 +256,14 @@ type Entries = List<Entry> where it.size <= 12
 
 fn Entry.date(self) -> Date { shifted(day("2014-01-01"), @offset) }
 
+fn wording(rule: Rule) -> Text {
+  link = if rule.start is :next_period { "after" } else { "of" }
+  "close of the fiscal {rule.period.name} {link} payment plus {rule.years}"
+}
+
 // Its id, trigger and rule.
 fn Entry.cells(self) -> List<Text> {
-  link = if @start is :next_period { "after" } else { "of" }
-  rule = "close of the fiscal {@period.name} {link} payment plus {@years}"
+  rule = wording(Rule { period: @period, start: @start, years: @years })
   match @flaw {
     :no_flaw => [@id, "{@date()}", rule]
     :bad_rule(text) => [@id, "{@date()}", "{rule} moons{text}"]
@@ -292,6 +310,29 @@ test "each record keeps its own row, with the model's cutoff or a reason" (
   is_crlf: Bool,
 ) with scenarios {
   with_tool(() => check_report(entries, if is_crlf { "\r\n" } else { "\n" }))
+}
+
+// A trigger on a close is the likeliest to be kept past the close that it's counted to.
+test "date prints the model's answer, on and off a close" (
+  offset: TriggerOffset,
+  period: PeriodKind,
+  start: Start,
+  years: FewYears,
+) with scenarios {
+  rule = Rule { period, start, years }
+  closes = model.closes(mover, period, 30)
+  date = shifted(day("2014-01-01"), offset)
+  close = closes.first_where(close => close.date >= date) else panic("the model has enough years")
+  with_tool(
+    () => for trigger in [date, close.date] {
+      answer = model.answer(closes, rule, trigger)
+      stdout =
+        "Cutoff:       {answer.date}\nCounted from: {answer.from}\nCounted to:   {answer.to}\n"
+          + answer.notes.map(note => "Note:         {note}\n").join("")
+      expect run_command("-c company.json date '{wording(rule)}' {trigger}")
+        == CommandResult { stdout }
+    }
+  )
 }
 
 test "records with awkward or repeated ids keep their rows" with scenarios {

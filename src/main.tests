@@ -203,6 +203,14 @@ test "a spreadsheet's export, with one rule for all of it" with scenarios {
   })
 }
 
+test "a record is placed from its trigger, and not from another date beside it" with scenarios {
+  input = "id,created,trigger,rule\nHR-1,2009-04-06,2019-03-15,fiscal year end plus seven\n"
+  stdout = header
+    + "HR-1,2019-03-15,fiscal year end plus seven,2026-06-27,FY2019 (2018-07-01 to 2019-06-29),"
+    + "FY2026 (2025-06-29 to 2026-06-27),FY2024 has 53 weeks,\n"
+  with_tool(() => { expect run_records(input) == CommandResult { stdout } })
+}
+
 test "a file that can't be used prints no cutoffs" with scenarios {
   good = "id,trigger,rule\nA,2019-03-15,fiscal year end plus 1\n"
   with_tool(() => {

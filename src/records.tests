@@ -56,3 +56,25 @@ test "a column that reads differently is still ignored" (disguises: List<Disguis
   name = each("rules", "rule id", "ru le", "r\u{fc}le", "id#", "trigger event")
   expect reading("id,trigger,rule,{disguised(name, disguises)}", "A,B,C,D") == "A B C"
 }
+
+// Each cell names its own column and row, so one that's taken from anywhere else shows.
+test "each record gets its own cells, wherever their columns are" (
+  other_columns: Pick,
+  places: [Pick; 3],
+  common_rule: Text?,
+) {
+  var names = List.filled_by(other_columns, at => "other {at}")
+  needed = if common_rule is none { ["id", "trigger", "rule"][..] } else { ["id", "trigger"][..] }
+  for at, name in needed { names.insert(places[at] % (names.size + 1), name) }
+
+  lines = [2, 3, 4]
+  rows = lines.map(line => names.map(name => "{name} {line}").join(","))
+  expect parse(([names.join(",")] + rows).join("\n"), common_rule) == lines.map(line => {
+    Record {
+      line,
+      id: "id {line}",
+      trigger: "trigger {line}",
+      rule: common_rule else "rule {line}",
+    }
+  })
+}

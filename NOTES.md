@@ -19,6 +19,7 @@
 5. The same rule and trigger always give the same cutoff, on the same calendar.
 6. Every record in a file gets a cutoff or a reason why not. None is dropped.
 7. With "after", the years are counted from the first full-length period that starts after the trigger's own period closes. Passing over a short period never makes a cutoff earlier.
+8. The program never chooses between two rules. A second `--rule`, a second rule column, or `--rule` for a file that has a rule column, is refused.
 
 ## Other rules
 - The 53rd week goes in the year's last month, so that quarter is 4-4-6.
@@ -26,7 +27,7 @@
 - A trigger on February 29 has its anniversary on March 1 in a year with no February 29.
 - A 53-week or transition year gets a note if its last day is between the trigger and the close that's counted to, inclusive. After those comes a note for a short period that was passed over, and then one for each way in which the cutoff was moved later.
 - The calendar ends with the last fiscal year that ends by 9999-12-31. A trigger outside it, a count that runs past it, or an anniversary after 9999, is refused.
-- Column names ignore capitals, surrounding spaces of any kind and invisible characters, and other columns are ignored. A file with a rule column can't also have `--rule`, and a blank rule is refused.
+- Column names ignore capitals, surrounding spaces of any kind and invisible characters, and other columns are ignored. A blank rule is refused.
 - In a rule or around a trigger, only ASCII spaces count as spaces, so a no-break space gets it refused.
 - A blank line in a CSV file isn't a record, but a row of empty cells is, and is refused.
 - A CSV file with broken quoting or a row of the wrong width is refused whole, and nothing is printed.

@@ -64,5 +64,5 @@ Each row that the CSV reader finds after the header becomes a **record**. Unless
 - That the settings are read correctly, that each year ends on the day that they say and is named for it, and that C builds the same years on each run, up to 9999. The check of the 4-4-5 dates is itself only tested. A plain model in src/model.tests checks the dates, the periods and the notes.
 - Splitting a rule into lowercase words, the list of events, and which number a count's word or digits stand for. The proof takes those from the code.
 - Reading CSV, finding each record's cells by their columns' names, and handing the records on to the report and its rows to the CSV writer.
-- Reading the command line, and passing its rule and trigger on.
+- Reading the command line, passing its rule and trigger on, and refusing two rules for one record.
 - The rest of what's printed: the wording of periods, notes and reasons, the CSV itself, the other lines of `date`, and the exit codes.

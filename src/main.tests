@@ -239,6 +239,26 @@ test "--rule can't override a rule column whose name has a character that doesn'
   })
 }
 
+test "a second --rule is refused, in either order and even if it's the same" with scenarios {
+  (first, second) = (each(30, 1), each(1, 30))
+  option = each("--rule ", "--rule=")
+  options = "--rule 'fiscal year end plus {first}' {option}'fiscal year end plus {second}'"
+  with_tool(() => {
+    expect run_records("id,trigger\nA,2019-03-15\n", options)
+      == failure(2, "--rule was given twice (see --help)")
+  })
+}
+
+test "date refuses a second rule or a second calendar" with scenarios {
+  rule = "'fiscal year end plus 30'"
+  with_tool(() => {
+    expect run_command("-c company.json date {rule} 'fiscal year end plus 1' 2019-03-15")
+      == failure(2, "too many arguments for RULE TRIGGER: expected 2 (see --help)")
+    expect run_command("-c other.json --calendar company.json date {rule} 2019-03-15")
+      == failure(2, "--calendar was given twice (see --help)")
+  })
+}
+
 test "a cell can't run as a spreadsheet's formula" with scenarios {
   with_tool(() => {
     report = run_records("id,trigger,rule\n=1+1,2019-03-15,fiscal year end plus 1").stdout

@@ -36,6 +36,11 @@ The cutoff is the close of the same period COUNT fiscal years later. If a transi
 - `year_end` is the `last` such weekday of the month, or the one `nearest` the month's last day.
 - `transition` is optional. It has to start the day after an old year end, last from 1 to 363 `days`, and finish on a `new_year_end`.
 
+## Limits
+- Only a column named `rule` holds rules, so `--rule` applies whatever the other columns say, even one named "Retention Rule".
+- A CSV file needn't end with a line break, so a file that's cut inside its last rule, from "plus 25" to "plus 2", can't be detected.
+- The report is for a spreadsheet and guards against formulas, so another program sees the id `-A1` as `'-A1`.
+
 ## What's checked
 ### Checked as it runs
 Nothing is proved about the C calendar in c/, so its answers are checked as they arrive. If one fails, the program stops with exit code 101, and a report may be cut short.

@@ -239,6 +239,15 @@ test "--rule can't override a rule column whose name has a character that doesn'
   })
 }
 
+test "--rule applies whatever a column with another name says" with scenarios {
+  input = "id,trigger,Retention Rule\nA,2019-03-15,fiscal year end plus 30\n"
+  with_tool(() => {
+    outcome = run_records(input, "--rule 'fiscal year end plus 1'")
+    expect outcome.exit_code == 0
+    expect outcome.stdout.starts_with(header + "A,2019-03-15,fiscal year end plus 1,2020-06-27,")
+  })
+}
+
 test "a second --rule is refused, in either order and even if it's the same" with scenarios {
   (first, second) = (each(30, 1), each(1, 30))
   option = each("--rule ", "--rule=")

@@ -2,45 +2,22 @@
 
 import csv
 import time { Date }
-import unicode
 import ./calendar { Calendar }
 import ./cutoffs { Cutoff }
 import ./rules
+import ./sheets { BadFile, Sheet, send_row }
 
 // The cells are kept as they were written, so that a record with a bad one can still be reported.
 pub data Record { line: Size, id: Text, trigger: Text, rule: Text }
 
-// Something that makes the whole file unusable.
-pub data BadFile { reason: Text }
-
 // Why one record has no cutoff.
 pub data Refusal { reason: Text }
-
-// A column's name as a person reads it. A column that's missed is ignored, so a character that
-// doesn't show mustn't hide one.
-fn column_name(cell: Str) -> Text {
-  visible = unicode.split_where(cell, unicode.is_default_ignorable).join("")
-  unicode.name_key(visible)
-}
-
-fn find_column(header: [Text], name: Str) -> Int? {
-  names = header.map(cell => column_name(cell))
-  if names.count(other => other == name) > 1 {
-    fail BadFile { reason: "two columns are named {name}" }
-  }
-
-  names.find_where(other => other == name)
-}
-
-fn needed_column(header: [Text], name: Str) -> Int {
-  find_column(header, name) else fail BadFile { reason: "no column is named {name}" }
-}
 
 type RuleSource = column(Int) | option(Text)
 
 // Having both is refused, since choosing one could give a record a shorter rule than was meant.
-fn rule_source(header: [Text], common_rule: Str?) -> RuleSource {
-  match (find_column(header, "rule"), common_rule) {
+fn rule_source(sheet: Sheet, common_rule: Str?) -> RuleSource {
+  match (sheet.find_column("rule"), common_rule) {
     (some(column), none) => :column(column)
     (none, some(rule)) => :option(rule)
     (none, none) => fail BadFile { reason: "no column is named rule, and there's no --rule" }
@@ -48,11 +25,6 @@ fn rule_source(header: [Text], common_rule: Str?) -> RuleSource {
   }
 }
 
-fn next_row(edit reader: csv.Reader) -> Bool {
-  reader.next() catch e { fail BadFile { reason: "{e}" } }
-}
-
-// A damaged file is refused whole, because a misplaced quote can hide the records after it.
 pub fn parse(text: Str, common_rule: Str?) -> List<Record> {
   // It reads to the end, and makes a record of each row. The two other reads are the header's and
   // the one that finds no more rows.
@@ -62,31 +34,23 @@ pub fn parse(text: Str, common_rule: Str?) -> List<Record> {
       and result.size == csv.Reader.next.calls.size - 2
   }
 
-  var reader = csv.reader(text, ',')
-  if not next_row(edit reader) { fail BadFile { reason: "it has no header row" } }
-
-  header = copy reader.row
-  id_column = needed_column(header, "id")
-  trigger_column = needed_column(header, "trigger")
-  source = rule_source(header, common_rule)
+  var sheet = sheets.open(text)
+  id_column = sheet.needed_column("id")
+  trigger_column = sheet.needed_column("trigger")
+  source = rule_source(sheet, common_rule)
 
   var records = List<Record>()
-  while next_row(edit reader) {
+  while sheet.next_row() {
     invariant records.size == csv.Reader.next.calls.size - 1 and csv.Reader.next never failed
 
-    row = reader.row
-    if row.size != header.size {
-      cells = row.size.with_noun("cell", "cells")
-      fail BadFile { reason: "line {reader.line} has {cells}, and the header has {header.size}" }
-    }
-
+    row = sheet.row()
     rule = match source {
       :column(column) => row[column]
       :option(text_of_rule) => text_of_rule
     }
 
     records.push(Record {
-      line: reader.line,
+      line: sheet.line(),
       id: row[id_column],
       trigger: row[trigger_column],
       rule,
@@ -151,12 +115,6 @@ fn Record.row(self, fiscal: Calendar, on_refusal: fn(Record, Refusal)) -> List<T
   }
 
   [@id, @trigger, @rule] + outcome
-}
-
-fn send_row<E>(row: [Text], add: fn([u8]) fails E) {
-  var writer = csv.Writer.for_people(',', line_ending: :lf)
-  for cell in row { writer.write_cell(cell) }
-  add(writer.take_text())
 }
 
 // Passes the report to `add`, a row at a time. It also tells `on_refusal` of each refused record.

@@ -1,0 +1,64 @@
+// Reads and writes the CSV files that people keep in spreadsheets.
+
+import csv
+import unicode
+
+// Something that makes the whole file unusable.
+pub data BadFile { reason: Text }
+
+// A name as a person reads it, without its capitals, surrounding spaces or invisible characters. A
+// column that's missed is ignored, so a character that doesn't show mustn't hide one.
+pub type Name { key: Text }
+
+pub fn Name.new(cell: Str) -> Name {
+  visible = unicode.split_where(cell, unicode.is_default_ignorable).join("")
+  Name { key: unicode.name_key(visible) }
+}
+
+// A file that's read a row at a time. A damaged one is refused whole, because a misplaced quote can
+// hide the rows after it.
+pub type Sheet { reader: csv.Reader, pub readonly header: List<Text> }
+
+fn read_row(edit reader: csv.Reader) -> Bool {
+  reader.next() catch e { fail BadFile { reason: "{e}" } }
+}
+
+pub fn open(text: Str) -> Sheet {
+  var reader = csv.reader(text, ',')
+  if not read_row(edit reader) { fail BadFile { reason: "it has no header row" } }
+
+  header = copy reader.row
+  Sheet { reader, header }
+}
+
+pub fn Sheet.find_column(self, name: Str) -> Int? {
+  keys = @header.map(cell => Name(cell).key)
+  if keys.count(key => key == name) > 1 { fail BadFile { reason: "two columns are named {name}" } }
+
+  keys.find_where(key => key == name)
+}
+
+pub fn Sheet.needed_column(self, name: Str) -> Int {
+  @find_column(name) else fail BadFile { reason: "no column is named {name}" }
+}
+
+// Moves to the next row, or returns false if there are no more.
+pub fn Sheet.next_row(edit self) -> Bool {
+  if not read_row(edit @reader) { return false }
+  if @row().size != @header.size {
+    cells = @row().size.with_noun("cell", "cells")
+    fail BadFile { reason: "line {@line()} has {cells}, and the header has {@header.size}" }
+  }
+
+  true
+}
+
+pub fn Sheet.row(self) -> [Text] { @reader.row }
+
+pub fn Sheet.line(self) -> Size { @reader.line }
+
+pub fn send_row<E>(row: [Text], add: fn([u8]) fails E) {
+  var writer = csv.Writer.for_people(',', line_ending: :lf)
+  for cell in row { writer.write_cell(cell) }
+  add(writer.take_text())
+}

@@ -60,6 +60,11 @@ pub fn parse(text: Str, common_rule: Str?) -> List<Record> {
   records
 }
 
+pub fn parse_trigger(cell: Str) -> Date {
+  Date.parse(cell.trim())
+    else fail Refusal { reason: "the trigger isn't a date written as YYYY-MM-DD" }
+}
+
 // Whether this is the cutoff for the record's own rule and trigger.
 spec fn is_cutoff_for(fiscal: Calendar, record: Record, cutoff: Cutoff) -> Bool {
   rules.parse(record.rule) returns rule
@@ -76,8 +81,7 @@ pub fn Record.cutoff(self, fiscal: Calendar) -> Cutoff {
   claim if fails Refusal(refusal) { not refusal.reason.is_empty() }
 
   rule = rules.parse(@rule) catch e { fail Refusal { reason: "{e}" } }
-  trigger = Date.parse(@trigger.trim())
-    else fail Refusal { reason: "the trigger isn't a date written as YYYY-MM-DD" }
+  trigger = parse_trigger(@trigger)
   cutoffs.place(fiscal, rule, trigger) catch e { fail Refusal { reason: e.message } }
 }
 

@@ -6,14 +6,16 @@ import unicode
 // Something that makes the whole file unusable.
 pub data BadFile { reason: Text }
 
-// A name as a person reads it, without its capitals, surrounding spaces or invisible characters. A
-// column that's missed is ignored, so a character that doesn't show mustn't hide one.
+// A column's name, an id or a series as a person reads it, without its capitals, surrounding spaces
+// or invisible characters. A character that doesn't show mustn't hide a column, a rule or a hold.
 pub type Name { key: Text }
 
 pub fn Name.new(cell: Str) -> Name {
   visible = unicode.split_where(cell, unicode.is_default_ignorable).join("")
   Name { key: unicode.name_key(visible) }
 }
+
+pub fn Name.is_blank(self) -> Bool { @key.is_empty() }
 
 // A file that's read a row at a time. A damaged one is refused whole, because a misplaced quote can
 // hide the rows after it.
@@ -56,6 +58,10 @@ pub fn Sheet.next_row(edit self) -> Bool {
 pub fn Sheet.row(self) -> [Text] { @reader.row }
 
 pub fn Sheet.line(self) -> Size { @reader.line }
+
+pub fn Sheet.bad_row(self, reason: Str) -> BadFile {
+  BadFile { reason: "line {@line()}: {reason}" }
+}
 
 pub fn send_row<E>(row: [Text], add: fn([u8]) fails E) {
   var writer = csv.Writer.for_people(',', line_ending: :lf)

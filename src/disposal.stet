@@ -1,11 +1,11 @@
-// Decides which rows of an inventory may be disposed of.
+// Decides which rows of an inventory may be disposed of, and writes the disposal list.
 
 import time { Date }
 import ./calendar { Calendar }
 import ./holds { Holds }
 import ./records { Refusal }
 import ./schedules { Retention, Schedule }
-import ./sheets { BadFile, Name }
+import ./sheets { BadFile, Name, send_row }
 
 // One row of an inventory. `cells` is the whole row, as it was written.
 pub data Item { line: Size, cells: List<Text>, id: Name, series: Name, trigger: Text }
@@ -35,6 +35,8 @@ pub fn parse(text: Str) -> Inventory {
 
   Inventory { header: sheet.header, items }
 }
+
+pub fn Inventory.ids(self) -> Set<Name> { Set.of(@items.map(item => item.id)) }
 
 // What the rows are judged by.
 pub data Policy { schedule: Schedule, holds: Holds, on: Date }
@@ -79,4 +81,39 @@ fn decide(fiscal: Calendar, policy: Policy, items: [Item]) -> List<Verdict> {
   }
 
   verdicts
+}
+
+const added_columns: List<Text> = [
+  "status", "holds", "rule", "cutoff", "counted_from", "counted_to", "notes", "refused",
+]
+
+// The rule, and then the cells that `records` gives for it.
+fn retention_cells(retention: Retention) -> List<Text> {
+  match retention {
+    :refused(refusal) => [""] + records.refusal_cells(refusal)
+    :permanent(rule) => [rule, "", "", "", "", ""]
+    :waiting => ["", "", "", "", "", ""]
+    :through(rule, cutoff) => [rule] + records.cutoff_cells(cutoff)
+  }
+}
+
+fn Item.row(self, verdict: Verdict, legal_holds: Holds) -> List<Text> {
+  matters = legal_holds.matters(@id, @series).join("; ")
+  @cells + [verdict.status.name, matters] + retention_cells(verdict.retention)
+}
+
+// Passes the list to `add`, a row at a time. It also tells `on_refusal` of each refused row.
+pub fn write_list<E>(
+  fiscal: Calendar,
+  policy: Policy,
+  inventory: Inventory,
+  add: fn([u8]) fails E,
+  on_refusal: fn(Item, Refusal),
+) {
+  verdicts = decide(fiscal, policy, inventory.items)
+  send_row(inventory.header + added_columns, add)
+  for at, item in inventory.items {
+    if verdicts[at].retention is :refused(refusal) { on_refusal(item, refusal) }
+    send_row(item.row(verdicts[at], policy.holds), add)
+  }
 }

@@ -89,11 +89,11 @@ const report_header: List<Text> = [
   "id", "trigger", "rule", "cutoff", "counted_from", "counted_to", "notes", "refused",
 ]
 
-fn cutoff_cells(cutoff: Cutoff) -> List<Text> {
+pub fn cutoff_cells(cutoff: Cutoff) -> List<Text> {
   ["{cutoff.date}", "{cutoff.counted_from}", "{cutoff.counted_to}", cutoff.notes().join("; "), ""]
 }
 
-fn refusal_cells(refusal: Refusal) -> List<Text> { ["", "", "", "", refusal.reason] }
+pub fn refusal_cells(refusal: Refusal) -> List<Text> { ["", "", "", "", refusal.reason] }
 
 // Whether a row starts with the record's own cells, and has its cutoff or else a reason.
 spec fn is_row_for(fiscal: Calendar, record: Record, row: [Text]) -> Bool {

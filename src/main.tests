@@ -2,6 +2,7 @@
 import csv
 import server/scenarios { CommandResult, run_command, write_file }
 import ./calendar { PeriodKind }
+import ./disposal_model { Files }
 import ./model
 import ./rules { Rule, Start }
 import ./samples { day, mover, shifted }
@@ -670,5 +671,48 @@ test "date and records still refuse a permanent rule" with scenarios {
     expect run_records("id,trigger\nA,2019-03-15", "--rule permanent") == failure(1, reason)
     expect run_records("id,trigger,rule\nA,2019-03-15,permanent").stderr
       .starts_with("fiscal-cutoff: in.csv: line 2: {reason}\n")
+  })
+}
+
+fn run_files(files: Files, on: Date) -> CommandResult {
+  run_disposal(files.inventory_text(), files.schedule_text(), files.holds_text(), "{on}")
+}
+
+fn check_list(files: Files, on: Date) {
+  outcome = run_files(files, on)
+  rows = csv.rows(outcome.stdout, ',').map(row => row.map(cell => csv.unescape_formula(cell)))
+  expect rows[1..] == files.list(on)
+
+  // Each problem has one line on standard error, and their total has one more.
+  places = files.reported()
+  messages = outcome.stderr.lines()
+  expect outcome.exit_code == if places.is_empty() { 0 } else { 1 }
+  expect messages.size == if places.is_empty() { 0 } else { places.size + 1 }
+  for at, place in places { expect messages[at].starts_with("fiscal-cutoff: {place}: ") }
+}
+
+test "a disposal list is the model's, on the first cutoff in it and on the days after" (
+  files: Files,
+  offset: TriggerOffset,
+) with scenarios {
+  set_time_limit(120s)
+  late = shifted(day("2019-01-01"), offset)
+  cutoff = files.list(late).filter_map(row => Date.parse(row[7])).first() else late
+  with_tool(() => for on in [cutoff, shifted(cutoff, 1), late] { check_list(files, on) })
+}
+
+fn due_rows(files: Files, on: Date) -> List<Bool> {
+  csv.rows(run_files(files, on).stdout, ',').map(row => row[4] == "due")
+}
+
+test "no hold or further rule makes a row due" (files: Files, offset: TriggerOffset)
+    with scenarios {
+  set_time_limit(120s)
+  on = shifted(day("2019-01-01"), offset)
+  with_tool(() => {
+    due = due_rows(files, on)
+    for fewer in [Files { ..files, holds: [] }, Files { ..files, further: [] }] {
+      for at, was_due in due_rows(fewer, on) { expect was_due or not due[at] }
+    }
   })
 }

@@ -22,3 +22,11 @@ grep -q 'the output is incomplete' errors
 status=0
 "$PROGRAM" -c company.json date 'fiscal year end plus 7' 2019-03-15 > /dev/full || status=$?
 test "$status" -eq 101
+
+printf 'id,series,trigger\nA,AP,2019-03-15\nB,AP,never\n' > inventory.csv
+printf 'series,rule\nAP,fiscal year end plus 7\n' > schedule.csv
+status=0
+"$PROGRAM" -c company.json disposal inventory.csv --schedule schedule.csv --on 2027-01-07 \
+  > /dev/full 2> errors || status=$?
+test "$status" -eq 101
+grep -q 'the output is incomplete' errors

@@ -13,10 +13,15 @@ pub type Holds {
   // Where each matter on a target first comes in `all`, so that a repeated hold slows no row down.
   by_target: Map<Target, Map<Text, Size>> = Map(),
 }
+  claim every target: Target {
+    @by_target.has(target) == any hold in @all { hold.target == target }
+  }
 
 pub fn Holds.new() -> Holds { Holds {} }
 
 fn Holds.add(edit self, take hold: Hold) {
+  claim @all == old @all + [hold]
+
   edit matters = @by_target.get_or_insert(hold.target, Map())
   if not matters.has(hold.matter) { matters[hold.matter] = @all.size }
   @all.push(hold)
@@ -52,7 +57,18 @@ pub fn parse(text: Str, schedule: Schedule) -> Holds {
   holds
 }
 
+pub spec fn is_held(all: [Hold], id: Name, series: Name) -> Bool {
+  any hold in all {
+    match hold.target {
+      :id(name) => name == id
+      :series(name) => name == series
+    }
+  }
+}
+
 pub fn Holds.cover(self, id: Name, series: Name) -> Bool {
+  claim result == is_held(@all, id, series)
+
   @by_target.has(:id(id)) or @by_target.has(:series(series))
 }
 

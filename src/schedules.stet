@@ -17,8 +17,17 @@ pub type Schedule {
   pub readonly entries: List<Entry> = [],
   by_series: Map<Name, List<Entry>> = Map(),
 }
+  // The index has each entry under its own series, and nothing else.
+  claim every entry in @entries {
+    @by_series.get(entry.series) is some(group) and group.has(entry)
+  }
+  claim every series, group in @by_series {
+    group.size > 0 and every entry in group { entry.series == series and @entries.has(entry) }
+  }
 
 fn Schedule.add(edit self, take entry: Entry) {
+  claim @entries == old @entries + [entry]
+
   @by_series.get_or_insert(entry.series, []).push(entry)
   @entries.push(entry)
 }
@@ -52,14 +61,90 @@ pub fn parse(text: Str) -> Schedule {
 // How long a record has to be kept, and the text of the rule that says so.
 pub type Retention = refused(Refusal) | permanent(Text) | waiting | through(Text, Cutoff)
 
+// Whether the entry's rule gives this trigger a cutoff, and the day comes after it.
+pub spec fn has_run_out(fiscal: Calendar, entry: Entry, trigger: Date, day: Date) -> Bool {
+  opaque
+  entry.term is :counted(rule) and any cutoff: Cutoff {
+    cutoffs.is_cutoff(fiscal, rule, trigger, cutoff) and cutoff.date < day
+  }
+}
+
+// Whether the series has rules, the trigger is a date, and every one of those rules has run out.
+pub spec fn is_expired(
+  fiscal: Calendar,
+  entries: [Entry],
+  series: Name,
+  trigger: Str,
+  day: Date,
+) -> Bool {
+  opaque
+  (any entry in entries { entry.series == series })
+    and Date.parse(trigger.trim()) is some(date)
+    and every entry in entries {
+      if entry.series == series { has_run_out(fiscal, entry, date, day) }
+    }
+}
+
+pub spec fn ends_before(retention: Retention, day: Date) -> Bool {
+  retention is :through(_, cutoff) and cutoff.date < day
+}
+
+// Whether the entry has this text, and its rule gives the trigger this cutoff.
+pub spec fn gives(
+  fiscal: Calendar,
+  entry: Entry,
+  trigger: Date,
+  text: Str,
+  cutoff: Cutoff,
+) -> Bool {
+  opaque
+  entry.text == text
+    and entry.term is :counted(rule)
+    and cutoffs.is_cutoff(fiscal, rule, trigger, cutoff)
+}
+
+// A rule has only one cutoff, so that one says when it runs out.
+proof fn runs_out_at(fiscal: Calendar, entry: Entry, rule: Rule, trigger: Date, cutoff: Cutoff) {
+  require entry.term == :counted(rule), cutoffs.is_cutoff(fiscal, rule, trigger, cutoff)
+  claim every day: Date {
+    has_run_out(fiscal, entry, trigger, day) == (cutoff.date < day)
+  }
+
+  prove every other: Cutoff {
+    if cutoffs.is_cutoff(fiscal, rule, trigger, other) { other == cutoff }
+  } by {
+    cutoffs.cutoff_is_unique(fiscal, rule, trigger, other, cutoff)
+  }
+}
+
 fn refused(reason: Str) -> Retention { :refused(Refusal { reason }) }
 
 // Every rule binds, so the latest cutoff stands. On a tie, it's the first rule's.
 fn latest_cutoff(fiscal: Calendar, entries: [Entry], trigger: Date) -> Retention {
+  claim every day: Date {
+    ends_before(result, day) == every entry in entries { has_run_out(fiscal, entry, trigger, day) }
+  }
+
+  claim if result is :through(text, cutoff) {
+    any entry in entries { gives(fiscal, entry, trigger, text, cutoff) }
+  }
+
   var latest: (Str, Cutoff)? = none
-  for entry in entries {
+  for at, entry in entries {
+    invariant (latest is none) == (at == 0)
+    invariant if latest is some((text, last)) {
+      any done in entries[..at] { gives(fiscal, done, trigger, text, last) }
+    }
+
+    invariant if latest is some((_, last)) {
+      every day: Date {
+        (last.date < day) == every done in entries[..at] { has_run_out(fiscal, done, trigger, day) }
+      }
+    }
+
     :counted(rule) = entry.term else panic("only rules that count years are placed")
     cutoff = cutoffs.place(fiscal, rule, trigger) catch e { return refused(e.message) }
+    proof runs_out_at(fiscal, entry, rule, trigger, cutoff)
     if latest is some((_, other)) and other.date >= cutoff.date { continue }
     latest = (entry.text, cutoff)
   }
@@ -70,6 +155,16 @@ fn latest_cutoff(fiscal: Calendar, entries: [Entry], trigger: Date) -> Retention
 
 // `trigger` is the cell as it was written, which is blank until the event has happened.
 pub fn Schedule.retention(self, fiscal: Calendar, series: Name, trigger: Str) -> Retention {
+  claim every day: Date {
+    ends_before(result, day) == is_expired(fiscal, @entries, series, trigger, day)
+  }
+
+  claim if result is :through(text, cutoff) {
+    Date.parse(trigger.trim()) is some(start) and any entry in @entries {
+      entry.series == series and gives(fiscal, entry, start, text, cutoff)
+    }
+  }
+
   entries = @by_series.get(series) else return refused("the series isn't in the schedule")
   for entry in entries {
     if entry.term is :unreadable(problem) { return refused("{problem}") }
@@ -85,5 +180,11 @@ pub fn Schedule.retention(self, fiscal: Calendar, series: Name, trigger: Str) ->
     return :permanent(entry.text)
   }
 
-  latest_cutoff(fiscal, entries, date else return :waiting)
+  start = date else return :waiting
+  prove every day: Date {
+    is_expired(fiscal, @entries, series, trigger, day)
+      == every entry in entries { has_run_out(fiscal, entry, start, day) }
+  }
+
+  latest_cutoff(fiscal, entries, start)
 }

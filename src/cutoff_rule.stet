@@ -2,7 +2,7 @@
 part of cutoffs
 
 // Whether a record that's kept through `date` has had this many whole calendar years.
-spec fn has_served(trigger: Date, years: Int, date: Date) -> Bool {
+pub spec fn has_served(trigger: Date, years: Int, date: Date) -> Bool {
   if date.year != trigger.year + years { return date.year > trigger.year + years }
   if date.month != trigger.month { return date.month > trigger.month }
   date.day >= trigger.day

@@ -1,10 +1,14 @@
 // Decides which rows of an inventory may be disposed of, and writes the disposal list.
 
+part disposal_rule
+
+import csv
 import time { Date }
 import ./calendar { Calendar }
+import ./cutoffs { Cutoff }
 import ./holds { Holds }
 import ./records { Refusal }
-import ./schedules { Retention, Schedule }
+import ./schedules { Entry, Retention, Schedule }
 import ./sheets { BadFile, Name, send_row }
 
 // One row of an inventory. `cells` is the whole row, as it was written.
@@ -13,6 +17,13 @@ pub data Item { line: Size, cells: List<Text>, id: Name, series: Name, trigger: 
 pub data Inventory { header: List<Text>, items: List<Item> }
 
 pub fn parse(text: Str) -> Inventory {
+  // It reads to the end, and makes an item of each row after the header.
+  claim if succeeds {
+    csv.Reader.next never failed
+      and last csv.Reader.next returned false
+      and result.items.size == csv.Reader.next.calls.size - 2
+  }
+
   var sheet = sheets.open(text)
   id_column = sheet.needed_column("id")
   series_column = sheet.needed_column("series")
@@ -23,6 +34,8 @@ pub fn parse(text: Str) -> Inventory {
 
   var items = List<Item>()
   while sheet.next_row() {
+    invariant items.size == csv.Reader.next.calls.size - 1 and csv.Reader.next never failed
+
     row = sheet.row()
     items.push(Item {
       line: sheet.line(),
@@ -57,6 +70,11 @@ fn own_status(retention: Retention, is_held: Bool, on: Date) -> Status {
 }
 
 fn own_verdict(fiscal: Calendar, policy: Policy, item: Item) -> Verdict {
+  claim (result.status is :due) == is_free(fiscal, policy, item)
+  claim if result.retention is :through(text, cutoff) {
+    is_latest(fiscal, policy.schedule.entries, item, text, cutoff)
+  }
+
   retention: Retention = if item.id.is_blank() {
     :refused(Refusal { reason: "the id is blank" })
   } else {
@@ -69,14 +87,31 @@ fn own_verdict(fiscal: Calendar, policy: Policy, item: Item) -> Verdict {
 
 // Rows that share an id are disposed of together, so one that has to stay blocks the others.
 fn decide(fiscal: Calendar, policy: Policy, items: [Item]) -> List<Verdict> {
+  claim result.size == items.size
+  claim every at, item in items { is_verdict_for(fiscal, policy, items, item, result[at]) }
+
   var verdicts = List<Verdict>(), staying = Set<Name>()
-  for item in items {
+  for at, item in items {
+    invariant verdicts.size == at
+    invariant every id: Name { staying.has(id) != is_due(fiscal, policy, items[..at], id) }
+    invariant every i in 0..at {
+      (verdicts[i].status is :due) == is_free(fiscal, policy, items[i])
+        and if verdicts[i].retention is :through(text, cutoff) {
+          is_latest(fiscal, policy.schedule.entries, items[i], text, cutoff)
+        }
+    }
+
     verdict = own_verdict(fiscal, policy, item)
     if verdict.status is not :due { staying.add(item.id) }
     verdicts.push(verdict)
   }
 
+  spec own = verdicts
   for at, item in items {
+    invariant verdicts.size == items.size
+    invariant every i in 0..at { is_verdict_for(fiscal, policy, items, items[i], verdicts[i]) }
+    invariant every i in at..items.size { verdicts[i] == own[i] }
+
     if verdicts[at].status is :due and staying.has(item.id) { verdicts[at].status = :blocked }
   }
 
@@ -110,6 +145,20 @@ pub fn write_list<E>(
   add: fn([u8]) fails E,
   on_refusal: fn(Item, Refusal),
 ) {
+  // After the header, each item gets one row, in order, unless the output fails.
+  claim before send_row(row, _) {
+    (items, sent) = (inventory.items, send_row.calls.size)
+    if sent == 0 {
+      row == inventory.header + added_columns
+    } else {
+      sent <= items.size and is_row_for(fiscal, policy, items, items[sent - 1], row)
+    }
+  }
+
+  claim if succeeds {
+    send_row.calls.size == inventory.items.size + 1 and send_row never failed
+  }
+
   verdicts = decide(fiscal, policy, inventory.items)
   send_row(inventory.header + added_columns, add)
   for at, item in inventory.items {

@@ -1,5 +1,6 @@
 // Legal holds, each of which keeps the rows that have one id or one series.
 
+import csv
 import ./schedules { Schedule }
 import ./sheets { Name }
 
@@ -28,6 +29,13 @@ fn Holds.add(edit self, take hold: Hold) {
 }
 
 pub fn parse(text: Str, schedule: Schedule) -> Holds {
+  // It reads to the end, and makes a hold of each row after the header.
+  claim if succeeds {
+    csv.Reader.next never failed
+      and last csv.Reader.next returned false
+      and result.all.size == csv.Reader.next.calls.size - 2
+  }
+
   var sheet = sheets.open(text)
   matter_column = sheet.needed_column("matter")
   id_column = sheet.needed_column("id")
@@ -35,6 +43,8 @@ pub fn parse(text: Str, schedule: Schedule) -> Holds {
 
   var holds = Holds()
   while sheet.next_row() {
+    invariant holds.all.size == csv.Reader.next.calls.size - 1 and csv.Reader.next never failed
+
     row = sheet.row()
     matter = row[matter_column]
     if Name(matter).is_blank() { fail sheet.bad_row("the matter is blank") }

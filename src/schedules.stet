@@ -1,5 +1,6 @@
 // A retention schedule, which gives each series of records its rules.
 
+import csv
 import time { Date }
 import ./calendar { Calendar }
 import ./cutoffs { Cutoff }
@@ -42,12 +43,22 @@ fn term_of(text: Str) -> Term {
 }
 
 pub fn parse(text: Str) -> Schedule {
+  // It reads to the end, and makes an entry of each row after the header.
+  claim if succeeds {
+    csv.Reader.next never failed
+      and last csv.Reader.next returned false
+      and result.entries.size == csv.Reader.next.calls.size - 2
+  }
+
   var sheet = sheets.open(text)
   series_column = sheet.needed_column("series")
   rule_column = sheet.needed_column("rule")
 
   var schedule = Schedule {}
   while sheet.next_row() {
+    invariant schedule.entries.size == csv.Reader.next.calls.size - 1
+      and csv.Reader.next never failed
+
     series = Name(sheet.row()[series_column])
     if series.is_blank() { fail sheet.bad_row("the series is blank") }
 

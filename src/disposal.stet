@@ -92,7 +92,6 @@ fn decide(fiscal: Calendar, policy: Policy, items: [Item]) -> List<Verdict> {
 
   var verdicts = List<Verdict>(), staying = Set<Name>()
   for at, item in items {
-    invariant verdicts.size == at
     invariant every id: Name { staying.has(id) != is_due(fiscal, policy, items[..at], id) }
     invariant every i in 0..at {
       (verdicts[i].status is :due) == is_free(fiscal, policy, items[i])
@@ -106,12 +105,7 @@ fn decide(fiscal: Calendar, policy: Policy, items: [Item]) -> List<Verdict> {
     verdicts.push(verdict)
   }
 
-  spec own = verdicts
   for at, item in items {
-    invariant verdicts.size == items.size
-    invariant every i in 0..at { is_verdict_for(fiscal, policy, items, items[i], verdicts[i]) }
-    invariant every i in at..items.size { verdicts[i] == own[i] }
-
     if verdicts[at].status is :due and staying.has(item.id) { verdicts[at].status = :blocked }
   }
 

@@ -15,7 +15,29 @@ Build it with `stet build`, which needs a C compiler. Keep tmp/main.foreign besi
 
 `records` reads a CSV file in UTF-8 with the columns `id`, `trigger` (YYYY-MM-DD) and `rule`, and prints a CSV row for each record. If the file has no rule column, give one rule for all of it with `--rule`. A refused record, like the last one in that example, gets a reason in place of a cutoff.
 
-It exits with 1 if it refused a rule or a trigger, with 2 if it couldn't use the command line or a whole file, and with 101 if it couldn't finish its output.
+It exits with 1 if it refused a rule, a trigger or a row, or found no row for a hold, with 2 if it couldn't use the command line or a whole file, and with 101 if it couldn't finish its output.
+
+## The disposal list
+    $ tmp/main -c examples/company.json disposal examples/inventory.csv \
+        --schedule examples/schedule.csv --on 2027-01-07 --holds examples/holds.csv
+
+`disposal` says which rows of an inventory may be disposed of on a date. Its files are CSV, like `records`'s. Ids and series are compared as column names are, ignoring capitals, surrounding spaces and invisible characters.
+- The **inventory** has `id`, `series` and `trigger`, and mustn't have a `rule` column. Rows may share an id, as when one box holds several series.
+- The **schedule** has `series` and `rule`. A rule is one of those below, or `permanent`, which only a schedule accepts. All of a series' rules bind: its cutoff is the latest, from the first listed rule on a tie, and any `permanent` rule makes it permanent. A blank series makes the file unusable.
+- The **holds** are optional, and have `matter`, `id` and `series`. A hold has a matter and either an id or a series, and covers every row with it. Any other row, or a series that isn't in the schedule, makes the file unusable.
+
+The list has the inventory's header and rows, followed by `status,holds,rule,cutoff,counted_from,counted_to,notes,refused`. The status is the first of these that applies:
+1. `refused`, with the first of these reasons: the id is blank, the series isn't in the schedule, one of its rules can't be read, the trigger is neither blank nor a date, or one of its cutoffs can't be placed. Nothing is placed for a permanent series or a blank trigger.
+2. `held`: a hold covers it.
+3. `permanent`.
+4. `waiting`: the trigger is blank, since the event hasn't happened.
+5. `keep`: the date is on or before the cutoff.
+6. `blocked`: another row with its id has one of the statuses above.
+7. `due`.
+
+`holds` has the matters that cover the row, whatever its status. `rule` has the rule that gave the cutoff, or the first `permanent` one, and is empty for a refused row. Held rows still show their cutoffs.
+
+Each refused row is reported on standard error. So is each hold whose id no row has. **Check the exit code before you act on a list:** it's still printed, and the row that a mistyped hold was meant for may say `due`.
 
 ## Rules
     fiscal PERIOD end plus COUNT [[fiscal] years]
@@ -39,7 +61,7 @@ The cutoff is the close of the same period COUNT fiscal years later. If a transi
 ## Limits
 - Only a column named `rule` holds rules, so `--rule` applies whatever the other columns say, even one named "Retention Rule".
 - A CSV file needn't end with a line break, so a file that's cut inside its last rule, from "plus 25" to "plus 2", can't be detected.
-- The report is for a spreadsheet and guards against formulas, so another program sees the id `-A1` as `'-A1`.
+- The report and the disposal list are for a spreadsheet and guard against formulas, so another program sees the id `-A1` as `'-A1`.
 
 ## What's checked
 ### Checked as it runs
@@ -65,9 +87,17 @@ When `date` succeeds, the first line that it prints has the date of the cutoff f
 
 Each row that the CSV reader finds after the header becomes a **record**. Unless the output fails, one row is made for each record, in order. That row has the record's own id, trigger and rule, and then the date of its cutoff, or a reason if it has none.
 
+In a **disposal list** (src/disposal_rule.stet has the exact rule):
+- Each row that the CSV reader finds after a header is taken in, from all three files. Unless the output fails, one row is made for each of the inventory's, in order, with its own cells and one status.
+- A row is `due` exactly when its id isn't blank and, for every row with that id, no hold covers it, its series has rules, and the date is after the cutoff of each of them. So either all the rows with an id are due or none is.
+- A due row has been kept for the full calendar years of every rule of its series, and none of those is permanent or unreadable.
+- Adding holds, or further rules for a series that has some, never makes a row due.
+- If a row shows a cutoff, it's the one that the rule beside it gives, and no rule of its series gives a later one.
+
 ### Only tested
 - That the settings are read correctly, that each year ends on the day that they say and is named for it, and that C builds the same years on each run, up to 9999. The check of the 4-4-5 dates is itself only tested. A plain model in src/model.tests checks the dates, the periods and the notes.
 - Splitting a rule into lowercase words, the list of events, and which number a count's word or digits stand for. The proof takes those from the code.
-- Reading CSV, finding each record's cells by their columns' names, and handing the records on to the report and its rows to the CSV writer.
-- Reading the command line, passing its rule and trigger on, and refusing two rules for one record.
+- Reading CSV, finding each record's cells by their columns' names, and handing the records on to the report or the list, and their rows to the CSV writer.
+- For a disposal list: which ids and series read the same, turning a schedule's row into a rule and a hold's row into an id or a series, and refusing an unusable file. Also which status a row gets if it isn't due, its reason, which rule is shown on a tie or for a permanent series, that a cutoff is shown at all, the matters, and finding the holds that match no row. A plain model in src/disposal_model.tests checks the whole list.
+- Reading the command line, passing its rule, trigger, files and date on, and refusing two rules for one record.
 - The rest of what's printed: the wording of periods, notes and reasons, the CSV itself, the other lines of `date`, and the exit codes.

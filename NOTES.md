@@ -9,10 +9,10 @@ There are none.
 3. Each fiscal year starts the day after the previous one ends, and lasts 52 weeks, 53 weeks or the declared transition length.
 4. A rule with an unknown unit or period name is refused, not guessed.
 5. The same rule and trigger always give the same cutoff, on the same calendar.
-6. Every record in a file gets a cutoff or a reason why not. None is dropped. A disposal list has every row of the inventory once, in order, with one status.
+6. Every record in a file gets a cutoff or a reason why not. None is dropped. A disposal list has every row of the inventory once, in order, with one status. With `--only`, it has every row that matches in that way, and no other row.
 7. With "after", the years are counted from the first full-length period that starts after the trigger's own period closes. Passing over a short period never makes a cutoff earlier.
 8. The program never chooses between two rules. A second `--rule`, a second rule column, or `--rule` for a file that has a rule column, is refused. So is an inventory that has a rule column. A series' rules in a schedule all bind, so its cutoff is the latest of theirs.
-9. A row is due only if no row with its id is refused, held, permanent or waiting, and the list's date is after the cutoff of every rule of each of them.
+9. A row is due only if no row with its id is refused, held, permanent or waiting, and the list's date is after the cutoff of every rule of each of them. That includes the rows that `--only` leaves out, so the option never changes a row's status.
 10. Adding a hold, or a further rule for a series that already has one, never makes a row due.
 
 ## Other rules
@@ -29,7 +29,9 @@ There are none.
 - An id, a series or a matter is blank if it has only spaces and invisible characters. Spaces inside an id or a series count, and so do accents.
 - Matters are compared exactly as they're written, so "Tax audit" and "tax audit" are both listed. Each takes its place from the first of its holds that covers the row.
 - A rule in a schedule that can't be read, such as a blank one, refuses just the rows of its series, even if that's also permanent. A trigger that isn't a date refuses a permanent row too.
-- A hold's id counts as found even if the only row that has it is refused. A hold on a series that no row has isn't reported.
+- A hold's id counts as found even if the only row that has it is refused, or is left out by `--only`. A hold on a series that no row has isn't reported.
+- `--only` matches a cell as it is in the inventory, without the `'` that the list may add. Its COLUMN, its VALUE and the cell are blank in the same way as an id.
+- With `--only`, an inventory that has no rows exits with 1, since no row is chosen.
 - An inventory's own columns are printed even if the list adds one of the same name, such as `status`.
 - Only a column named `rule` holds rules. `--rule` applies whatever the other columns say, "Retention Rule" included.
 - In a rule or around a trigger, only ASCII spaces count as spaces, so a no-break space gets it refused. That goes for `permanent` and for a blank trigger too.

@@ -11,12 +11,23 @@ import ./records { Refusal }
 import ./schedules { Entry, Retention, Schedule }
 import ./sheets { BadFile, Name, send_row }
 
+// Chooses the rows that have a value in a column. Both are as they were written.
+pub data Filter { column: Text, value: Text }
+
 // One row of an inventory. `cells` is the whole row, as it was written.
-pub data Item { line: Size, cells: List<Text>, id: Name, series: Name, trigger: Text }
+pub data Item {
+  line: Size,
+  cells: List<Text>,
+  id: Name,
+  series: Name,
+  trigger: Text,
+  is_chosen: Bool,
+}
 
 pub data Inventory { header: List<Text>, items: List<Item> }
 
-pub fn parse(text: Str) -> Inventory {
+// With no filter, every row is chosen.
+pub fn parse(text: Str, only: Filter? = none) -> Inventory {
   // It reads to the end, and makes an item of each row after the header.
   claim if succeeds {
     csv.Reader.next never failed
@@ -32,6 +43,8 @@ pub fn parse(text: Str) -> Inventory {
     fail BadFile { reason: "it has a rule column, but the rules have to come from the schedule" }
   }
 
+  wanted = only.map(filter => (sheet.needed_column(filter.column), Name(filter.value)))
+
   var items = List<Item>()
   while sheet.next_row() {
     invariant items.size == csv.Reader.next.calls.size - 1 and csv.Reader.next never failed
@@ -43,6 +56,7 @@ pub fn parse(text: Str) -> Inventory {
       id: Name(row[id_column]),
       series: Name(row[series_column]),
       trigger: row[trigger_column],
+      is_chosen: if wanted is some((column, value)) { Name(row[column]) == value } else { true },
     })
   }
 

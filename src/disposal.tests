@@ -49,8 +49,38 @@ test "rows that share an id can all be due" {
   expect statuses(["1,AP,2020-06-26", "1,AP,2019-01-01", "1,AP,2020-06-26"]) == "due due due"
 }
 
-fn problem(text: Str) -> Text? {
-  _ = parse(text) catch e { return e.reason }
+const owned = """
+  id,series,trigger, Owner\u{a0},note,note
+  1,AP,,Caf\u{e9},,
+  2,GOV,,Caf\u{e9} East,,
+  3,AP,, CA\u{ad}FE\u{301}\u{a0},,
+  4,AP,,,Caf\u{e9},
+  5,AP,,Cafe,,
+  6,GOV,, \u{200b},,
+  """
+
+fn chosen_lines(only: Filter?) -> List<Size> {
+  parse(owned, only).items.filter(item => item.is_chosen).map(item => item.line)
+}
+
+test "a filter compares its column and the whole cell as ids are compared" {
+  column = each("owner", " OWN\u{200b}ER ")
+  expect chosen_lines(Filter { column, value: each("caf\u{e9}", " CAF\u{c9}\u{200b}") }) == [2, 4]
+  expect chosen_lines(Filter { column, value: "caf" }) == []
+}
+
+test "a blank value chooses the blank cells" {
+  expect chosen_lines(Filter { column: "owner", value: each("", " ", "\u{ad}") }) == [5, 7]
+}
+
+test "a filter can be on the id or the series, and with none every row is chosen" {
+  expect chosen_lines(Filter { column: "id", value: "3" }) == [4]
+  expect chosen_lines(Filter { column: "series", value: "gov" }) == [3, 7]
+  expect chosen_lines(none) == [2, 3, 4, 5, 6, 7]
+}
+
+fn problem(text: Str, only: Filter? = none) -> Text? {
+  _ = parse(text, only) catch e { return e.reason }
   none
 }
 
@@ -62,4 +92,9 @@ test "an inventory that can't be used" {
   expect problem("id,series") == "no column is named trigger"
   expect problem("id,series,trigger,Series") == "two columns are named series"
   expect problem("id,series,trigger\n1,AP") == "line 2 has 2 cells, and the header has 3"
+}
+
+test "a filter needs exactly one column of its name" {
+  expect problem(owned, Filter { column: "Dept", value: "" }) == "no column is named Dept"
+  expect problem(owned, Filter { column: "NOTE", value: "" }) == "two columns are named NOTE"
 }

@@ -132,7 +132,7 @@ fn report_unmatched(file: cli.File, legal_holds: Holds, inventory: disposal.Inve
 }
 
 fn print_disposal(fiscal: Calendar, file: cli.File, options: DisposalOptions) {
-  inventory = read_csv(file, disposal.parse)
+  inventory = read_csv(file, source => disposal.parse(source))
   schedule = read_csv(options.schedule, schedules.parse)
   legal_holds = match options.holds {
     some(holds_file) => read_csv(holds_file, source => holds.parse(source, schedule))

@@ -34,10 +34,12 @@ pub fn open(text: Str) -> Sheet {
 }
 
 pub fn Sheet.find_column(self, name: Str) -> Int? {
-  keys = @header.map(cell => Name(cell).key)
-  if keys.count(key => key == name) > 1 { fail BadFile { reason: "two columns are named {name}" } }
+  (columns, wanted) = (@header.map(cell => Name(cell)), Name(name))
+  if columns.count(column => column == wanted) > 1 {
+    fail BadFile { reason: "two columns are named {name}" }
+  }
 
-  keys.find_where(key => key == name)
+  columns.find(wanted)
 }
 
 pub fn Sheet.needed_column(self, name: Str) -> Int {

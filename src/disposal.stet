@@ -14,6 +14,20 @@ import ./sheets { BadFile, Name, send_row }
 // Chooses the rows that have a value in a column. Both are as they were written.
 pub data Filter { column: Text, value: Text }
 
+pub Filter is Shown {
+  fn text(self) -> Text { "{@column}={@value}" }
+}
+
+pub Filter is FromText {
+  misfit = "must be COLUMN=VALUE, with a COLUMN that isn't blank"
+
+  fn read(text: Str) -> Filter? {
+    (column, value) = text.cut('=')
+    if Name(column).is_blank() { return none }
+    Filter { column, value: try value }
+  }
+}
+
 // One row of an inventory. `cells` is the whole row, as it was written.
 pub data Item {
   line: Size,
@@ -145,7 +159,8 @@ fn Item.row(self, verdict: Verdict, legal_holds: Holds) -> List<Text> {
   @cells + [verdict.status.name, matters] + retention_cells(verdict.retention)
 }
 
-// Passes the list to `add`, a row at a time. It also tells `on_refusal` of each refused row.
+// Passes the list of chosen rows to `add`, a row at a time. It also tells `on_refusal` of each of
+// them that's refused.
 pub fn write_list<E>(
   fiscal: Calendar,
   policy: Policy,
@@ -153,23 +168,28 @@ pub fn write_list<E>(
   add: fn([u8]) fails E,
   on_refusal: fn(Item, Refusal),
 ) {
-  // After the header, each item gets one row, in order, unless the output fails.
+  spec chosen = inventory.items.filter(item => item.is_chosen)
+
+  // After the header, each chosen item gets one row, in order, unless the output fails. Whether
+  // it's due depends on all the items, chosen or not.
   claim before send_row(row, _) {
     (items, sent) = (inventory.items, send_row.calls.size)
     if sent == 0 {
       row == inventory.header + added_columns
     } else {
-      sent <= items.size and is_row_for(fiscal, policy, items, items[sent - 1], row)
+      sent <= chosen.size and is_row_for(fiscal, policy, items, chosen[sent - 1], row)
     }
   }
 
   claim if succeeds {
-    send_row.calls.size == inventory.items.size + 1 and send_row never failed
+    send_row.calls.size == chosen.size + 1 and send_row never failed
   }
 
+  // Every row is judged, since one that's left out still blocks the others with its id.
   verdicts = decide(fiscal, policy, inventory.items)
   send_row(inventory.header + added_columns, add)
   for at, item in inventory.items {
+    if not item.is_chosen { continue }
     if verdicts[at].retention is :refused(refusal) { on_refusal(item, refusal) }
     send_row(item.row(verdicts[at], policy.holds), add)
   }

@@ -30,19 +30,23 @@ data RecordOptions {
 }
 
 data DisposalOptions {
-  schedule: cli.File,  // a CSV file of series and rule
-  on: Date,            // the day of disposal, as YYYY-MM-DD
-  holds: cli.File?,    // a CSV file of matter, id and series
+  schedule: cli.File,      // a CSV file of series and rule
+  on: Date,                // the day of disposal, as YYYY-MM-DD
+  holds: cli.File?,        // a CSV file of matter, id and series
+  only: disposal.Filter?,  // list just the rows that have VALUE in COLUMN
 }
 
 Options is cli.Cli { calendar as "-c --calendar FILE", command as "COMMAND" }
 RecordOptions is cli.Cli { rule as "--rule RULE" }
 
 DisposalOptions is cli.Cli {
-  schedule as "--schedule SCHEDULE", on as "--on DATE", holds as "--holds HOLDS"
+  schedule as "--schedule SCHEDULE",
+  on as "--on DATE",
+  holds as "--holds HOLDS",
+  only as "--only COLUMN=VALUE"
 }
 
-const exit_refused: u8 = 1        // Something was refused, or a hold matches no row.
+const exit_refused: u8 = 1        // Something was refused, or a hold or --only matches no row.
 const exit_bad_input: u8 = 2      // The command line or a whole file can't be used.
 const exit_lost_output: u8 = 101  // As for any lost print.
 
@@ -132,7 +136,7 @@ fn report_unmatched(file: cli.File, legal_holds: Holds, inventory: disposal.Inve
 }
 
 fn print_disposal(fiscal: Calendar, file: cli.File, options: DisposalOptions) {
-  inventory = read_csv(file, source => disposal.parse(source))
+  inventory = read_csv(file, source => disposal.parse(source, options.only))
   schedule = read_csv(options.schedule, schedules.parse)
   legal_holds = match options.holds {
     some(holds_file) => read_csv(holds_file, source => holds.parse(source, schedule))
@@ -149,8 +153,13 @@ fn print_disposal(fiscal: Calendar, file: cli.File, options: DisposalOptions) {
   }
 
   var problems = List<Text>()
+  chosen = inventory.items.count(item => item.is_chosen)
+  if chosen == 0 and options.only is some(filter) {
+    problems.push("found no row for --only {filter}")
+  }
+
   if refused > 0 {
-    problems.push("refused {refused} of {inventory.items.size.with_noun("row", "rows")}")
+    problems.push("refused {refused} of {chosen.with_noun("row", "rows")}")
   }
 
   if options.holds is some(holds_file) {

@@ -83,6 +83,26 @@ fn Hold.covers(self, row: Row) -> Bool {
   }
 }
 
+// What `--only` asks for.
+pub type Only = id(Few) | blank_id | series(Few)
+
+pub fn Only.option(self, spelling: Few) -> Text {
+  match self {
+    :id(number) => "ID={spelled("n", number, spelling)}"
+    :blank_id => "id=" + " ".repeat(spelling)
+    :series(number) => " series ={spelled("n", number, spelling)}"
+  }
+}
+
+fn Row.is_listed(self, only: Only?) -> Bool {
+  match only {
+    none => true
+    some(:id(number)) => @id == number and not @has(:blank_id)
+    some(:blank_id) => @has(:blank_id)
+    some(:series(number)) => @series == number and not @has(:unknown_series)
+  }
+}
+
 pub type Rows = List<Row> where it.size <= 8
 pub type SeriesRules = List<SeriesRule> where it.size <= 4
 pub type HoldList = List<Hold> where it.size <= 4
@@ -163,11 +183,10 @@ fn Files.reason_to_stay(self, row: Row, on: Date) -> Text? {
 }
 
 // The list's rows, after its header.
-pub fn Files.list(self, on: Date) -> List<List<Text>> {
+pub fn Files.list(self, on: Date, only: Only? = none) -> List<List<Text>> {
   reasons = @rows.map(row => @reason_to_stay(row, on))
-  List.filled_by(@rows.size, at => {
-    row = @rows[at]
-    var status: Text = reasons[at] else "due"
+  @rows.filter(row => row.is_listed(only)).map(row => {
+    var status: Text = @reason_to_stay(row, on) else "due"
     for other_at, other in @rows {
       shares_id = other.id == row.id and not other.has(:blank_id)
       if status == "due" and shares_id and reasons[other_at] is not none { status = "blocked" }
@@ -182,11 +201,13 @@ pub fn Files.list(self, on: Date) -> List<List<Text>> {
   })
 }
 
-// The file and line of each refused row, and then of each hold whose id no row has.
-pub fn Files.reported(self) -> List<Text> {
+// The file and line of each listed row that's refused, and then of each hold whose id no row has.
+pub fn Files.reported(self, only: Only?) -> List<Text> {
   var places = List<Text>()
   for at, row in @rows {
-    if @refusal(row) is not none { places.push("inventory.csv: line {at + 2}") }
+    if row.is_listed(only) and @refusal(row) is not none {
+      places.push("inventory.csv: line {at + 2}")
+    }
   }
 
   for at, hold in @holds {

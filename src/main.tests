@@ -2,7 +2,7 @@
 import csv
 import server/scenarios { CommandResult, run_command, write_file }
 import ./calendar { PeriodKind }
-import ./disposal_model { Files }
+import ./disposal_model { Few, Files, Only }
 import ./model
 import ./rules { Rule, Start }
 import ./samples { day, mover, shifted }
@@ -827,20 +827,24 @@ test "another department's row still blocks a chosen row with its id" with scena
   })
 }
 
-fn run_files(files: Files, on: Date) -> CommandResult {
-  run_disposal(files.inventory_text(), files.schedule_text(), files.holds_text(), "{on}")
+fn run_files(files: Files, on: Date, only: Str? = none) -> CommandResult {
+  run_disposal(files.inventory_text(), files.schedule_text(), files.holds_text(), "{on}", only)
 }
 
-fn check_list(files: Files, on: Date) {
-  outcome = run_files(files, on)
+fn check_list(files: Files, on: Date, only: Only? = none, spelling: Few = 0) {
+  option = only.map(wanted => wanted.option(spelling))
+  outcome = run_files(files, on, option)
   rows = csv.rows(outcome.stdout, ',').map(row => row.map(cell => csv.unescape_formula(cell)))
-  expect rows[1..] == files.list(on)
+  expect rows[1..] == files.list(on, only)
 
   // Each problem has one line on standard error, and their total has one more.
-  places = files.reported()
+  places = files.reported(only)
   messages = outcome.stderr.lines()
-  expect outcome.exit_code == if places.is_empty() { 0 } else { 1 }
-  expect messages.size == if places.is_empty() { 0 } else { places.size + 1 }
+  is_none_chosen = only is not none and rows.size == 1
+  is_clean = places.is_empty() and not is_none_chosen
+  expect outcome.exit_code == if is_clean { 0 } else { 1 }
+  expect messages.size == if is_clean { 0 } else { places.size + 1 }
+  if option is some(text) { expect outcome.stderr.contains(text) == is_none_chosen }
   for at, place in places { expect messages[at].starts_with("fiscal-cutoff: {place}: ") }
 }
 
@@ -852,6 +856,16 @@ test "a disposal list is the model's, on the first cutoff in it and on the days 
   late = shifted(day("2019-01-01"), offset)
   cutoff = files.list(late).filter_map(row => Date.parse(row[7])).first() else late
   with_tool(() => for on in [cutoff, shifted(cutoff, 1), late] { check_list(files, on) })
+}
+
+test "a list made with --only is the model's" (
+  files: Files,
+  offset: TriggerOffset,
+  only: Only,
+  spelling: Few,
+) with scenarios {
+  set_time_limit(120s)
+  with_tool(() => check_list(files, shifted(day("2019-01-01"), offset), only, spelling))
 }
 
 fn due_rows(files: Files, on: Date) -> List<Bool> {

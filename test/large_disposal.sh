@@ -50,3 +50,10 @@ awk -F, 'NR > 1 {
   if ($1 != i || $5 != status) { print; exit 1 }
 }' list.csv
 test "$(grep -c ',held,"Audit 0; Audit 1",' list.csv)" -eq 20000
+
+# With --only, the rows are those of the whole list, so a row of S201 still blocks S2's in BOX4.
+timeout 120 "$PROGRAM" -c company.json disposal inventory.csv \
+  --schedule schedule.csv --on 2027-01-07 --holds holds.csv --only series=s2 > part.csv
+
+awk -F, 'NR == 1 || $3 == "S2"' list.csv | cmp - part.csv
+grep -q ',BOX4,S2,[^,]*,blocked,' part.csv

@@ -1,5 +1,15 @@
-// When a row is due, for the claims in disposal.stet. None of this runs.
+// When a row is listed and when it's due, for the claims in disposal.stet. None of this runs.
 part of disposal
+
+// Whether there's no filter, or the row has the filter's value in a column of that name.
+spec fn is_match(only: Filter?, header: [Text], cells: [Text]) -> Bool {
+  filter = only else return true
+  any at, column in header {
+    Name(column) == Name(filter.column)
+      and at < cells.size
+      and Name(cells[at]) == Name(filter.value)
+  }
+}
 
 // Whether the row has an id, no hold covers it, and every rule of its series has run out.
 spec fn is_free(fiscal: Calendar, policy: Policy, item: Item) -> Bool {

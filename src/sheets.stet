@@ -34,6 +34,11 @@ pub fn open(text: Str) -> Sheet {
 }
 
 pub fn Sheet.find_column(self, name: Str) -> Int? {
+  // It finds the only column with this name, if there is one.
+  claim if succeeds {
+    every at, cell in @header { (Name(cell) == Name(name)) == (result == at) }
+  }
+
   (columns, wanted) = (@header.map(cell => Name(cell)), Name(name))
   if columns.count(column => column == wanted) > 1 {
     fail BadFile { reason: "two columns are named {name}" }

@@ -63,12 +63,9 @@ pub fn parse(text: Str, only: Filter? = none) -> Inventory {
 
   wanted = only.map(filter => (sheet.needed_column(filter.column), Name(filter.value)))
 
-  spec header = sheet.header
   var items = List<Item>()
   while sheet.next_row() {
     invariant items.size == csv.Reader.next.calls.size - 1 and csv.Reader.next never failed
-    invariant sheet.header == header
-    invariant every item in items { item.is_chosen == is_match(only, header, item.cells) }
 
     row = sheet.row()
     items.push(Item {

@@ -15,7 +15,7 @@ Build it with `stet build`, which needs a C compiler. Keep tmp/main.foreign besi
 
 `records` reads a CSV file in UTF-8 with the columns `id`, `trigger` (YYYY-MM-DD) and `rule`, and prints a CSV row for each record. If the file has no rule column, give one rule for all of it with `--rule`. A refused record, like the last one in that example, gets a reason in place of a cutoff.
 
-It exits with 1 if it refused a rule, a trigger or a row, or found no row for a hold, with 2 if it couldn't use the command line or a whole file, and with 101 if it couldn't finish its output.
+It exits with 1 if it refused a rule, a trigger or a row, or found no row for a hold or for `--only`, with 2 if it couldn't use the command line or a whole file, and with 101 if it couldn't finish its output.
 
 ## The disposal list
     $ tmp/main -c examples/company.json disposal examples/inventory.csv \
@@ -38,6 +38,17 @@ The list has the inventory's header and rows, followed by `status,holds,rule,cut
 `holds` has the matters that cover the row, whatever its status. `rule` has the rule that gave the cutoff, or the first `permanent` one, and is empty for a refused row. Held rows still show their cutoffs.
 
 Each refused row is reported on standard error. So is each hold whose id no row has. **Check the exit code before you act on a list:** it's still printed, and the row that a mistyped hold was meant for may say `due`.
+
+### One department's list
+    $ tmp/main -c examples/company.json disposal examples/inventory.csv \
+        --schedule examples/schedule.csv --on 2027-01-07 --holds examples/holds.csv \
+        --only owner=Payables
+
+`--only COLUMN=VALUE` lists just the rows that have VALUE in that column, which can be any of the inventory's own. It's split at its first `=`. Both parts are compared as ids are, the whole cell has to match, and a blank VALUE chooses the blank cells.
+- The other rows aren't printed, reported or counted. A refused row is reported with its line in the inventory, and a hold only if no row at all has its id.
+- **A row has the same status as in the whole list.** So it's `blocked` if another department's row with its id has to stay, even though that row isn't shown. To see why, run it with `--only id=` and that id.
+- If no row is chosen, it prints the header, names VALUE on standard error and exits with 1.
+- It prints nothing and exits with 2 if the option is repeated, has no `=` or has a blank COLUMN, or if the inventory has no such column or several.
 
 ## Rules
     fiscal PERIOD end plus COUNT [[fiscal] years]
@@ -88,8 +99,9 @@ When `date` succeeds, the first line that it prints has the date of the cutoff f
 Each row that the CSV reader finds after the header becomes a **record**. Unless the output fails, one row is made for each record, in order. That row has the record's own id, trigger and rule, and then the date of its cutoff, or a reason if it has none.
 
 In a **disposal list** (src/disposal_rule.stet has the exact rule):
-- Each row that the CSV reader finds after a header is taken in, from all three files. Unless the output fails, one row is made for each of the inventory's, in order, with its own cells and one status.
-- A row is `due` exactly when its id isn't blank and, for every row with that id, no hold covers it, its series has rules, and the date is after the cutoff of each of them. So either all the rows with an id are due or none is.
+- Each row that the CSV reader finds after a header is taken in, from all three files. Unless the output fails, one row is made for each of the inventory's chosen rows, in order, with its own cells and one status. None is made for any other.
+- With `--only`, a row is chosen exactly when its cell in the column named COLUMN reads the same as VALUE. Without it, every row is.
+- A row is `due` exactly when its id isn't blank and, for every row with that id, chosen or not, no hold covers it, its series has rules, and the date is after the cutoff of each of them. So either all the rows with an id are due or none is.
 - A due row has been kept for the full calendar years of every rule of its series, and none of those is permanent or unreadable.
 - Adding holds, or further rules for a series that has some, never makes a row due.
 - If a row shows a cutoff, it's the one that the rule beside it gives, and no rule of its series gives a later one.
@@ -98,6 +110,6 @@ In a **disposal list** (src/disposal_rule.stet has the exact rule):
 - That the settings are read correctly, that each year ends on the day that they say and is named for it, and that C builds the same years on each run, up to 9999. The check of the 4-4-5 dates is itself only tested. A plain model in src/model.tests checks the dates, the periods and the notes.
 - Splitting a rule into lowercase words, the list of events, and which number a count's word or digits stand for. The proof takes those from the code.
 - Reading CSV, finding each record's cells by their columns' names, and handing the records on to the report or the list, and their rows to the CSV writer.
-- For a disposal list: which ids and series read the same, turning a schedule's row into a rule and a hold's row into an id or a series, and refusing an unusable file. Also which status a row gets if it isn't due, its reason, which rule is shown on a tie or for a permanent series, that a cutoff is shown at all, the matters, and finding the holds that match no row. A plain model in src/disposal_model.tests checks the whole list.
-- Reading the command line, passing its rule, trigger, files and date on, and refusing two rules for one record.
+- For a disposal list: which ids, series, column names and values read the same, turning a schedule's row into a rule and a hold's row into an id or a series, and refusing an unusable file. Also which status a row gets if it isn't due, its reason, which rule is shown on a tie or for a permanent series, that a cutoff is shown at all, the matters, which refusals are reported, and finding the holds that match no row. A plain model in src/disposal_model.tests checks the whole list, with and without `--only`.
+- Reading the command line, splitting `--only`, passing its rule, trigger, files, date and `--only` on, and refusing two rules for one record.
 - The rest of what's printed: the wording of periods, notes and reasons, the CSV itself, the other lines of `date`, and the exit codes.

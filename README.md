@@ -81,35 +81,37 @@ Nothing is proved about the C calendar in c/, so its answers are checked as they
 - On every call, the period is the one that was asked for, is in one of those years, and has the 4-4-5 dates for its kind and number. C can't say that there's no such period if those years have one.
 
 ### Proved
-These hold for any years and periods that pass those checks, as long as the program doesn't stop. A **cutoff** (src/cutoff_rule.stet has the exact rule):
+All of this holds for any years and periods that pass those checks, as long as the program doesn't stop.
+
+A **cutoff** (src/cutoff_rule.stet has the exact rule):
 - is at least the rule's number of calendar years after the trigger.
-- is counted from the year, quarter or month that the trigger is in, as the rule says, or with `after`, from the first full-length one that starts after that one closes.
-- with `after`, is at least a whole ordinary period, plus 52 weeks for each year, after the trigger. Passing over a short period never ends the count sooner than counting from it would.
-- is counted to the same period COUNT fiscal years later, if that gives 52 weeks for each year and the 53rd weeks up to that period. Otherwise it's counted to the first close that gives that many weeks. That only happens across a transition, and takes it one fiscal year further at most.
-- is never before the close that it's counted to, and is only later as far as the calendar years need.
-- lists, for its notes, just the 53-week and transition years that end between the trigger and that close, and the short period that was passed over, if there was one.
-- is the only one that meets all this, so the same rule and trigger always give the same cutoff on the same years. It's refused only if the calendar has none that does.
+- is counted from the year, quarter or month that the trigger is in, as the rule says. With `after`, it's counted from the next full-length one.
+- with `after`, is at least a whole ordinary period, plus 52 weeks for each year, after the trigger. Passing over a short period never makes the count end sooner.
+- is counted to the same period COUNT fiscal years later, unless a transition cuts the count short. The count is owed 52 weeks for each year, and any 53rd weeks up to that period. If it falls short, it goes on to the first close that makes them up, at most one fiscal year further.
+- is the day of that close, or the trigger's anniversary if that's later.
+- finds the right years and period for its notes: the 53-week and transition years that end between the trigger and that close, and any short period that was passed over.
+- is always the same for the same rule, trigger and fiscal years. It can't depend on the clock or a file, and it's refused only if no date in the calendar meets these rules.
 
-Placing a cutoff can't read the clock, a file or anything else but the C calendar.
+A **rule** is accepted exactly when its words fit the grammar above, and its period and any `after` are read as written. So an unknown unit or period name is always refused. Which number its COUNT stands for is only tested.
 
-A **rule** is accepted exactly when its words fit the grammar above, and gets the period, start and count that they say. So an unknown unit or period name is always refused.
+When `date` succeeds, its first line has the cutoff for the rule and trigger.
 
-When `date` succeeds, the first line that it prints has the date of the cutoff for the rule and trigger that it was passed.
+**The proofs below start from the rows as they were read.** Of reading a file, it's proved that as many rows are taken in as the CSV reader finds after the header. It's only tested that each gets the right id, series, trigger, rule or hold from its cells, and which ids, series and other names count as the same. A slip there could give a wrong cutoff, or make a row `due` despite a hold.
 
-Each row that the CSV reader finds after the header becomes a **record**. Unless the output fails, one row is made for each record, in order. That row has the record's own id, trigger and rule, and then the date of its cutoff, or a reason if it has none.
+In a **report** from `records`, each record gets one row, in order, unless the output fails. That row has the record's id, trigger and rule, and then its cutoff, or a reason if it has none.
 
 In a **disposal list** (src/disposal_rule.stet has the exact rule):
-- Each row that the CSV reader finds after a header is taken in, from all three files. Unless the output fails, one row is made for each of the inventory's chosen rows, in order, with its own cells and one status. None is made for any other.
-- With `--only`, a row is chosen exactly when its cell in the column named COLUMN reads the same as VALUE. Without it, every row is.
-- A row is `due` exactly when its id isn't blank and, for every row with that id, chosen or not, no hold covers it, its series has rules, and the date is after the cutoff of each of them. So either all the rows with an id are due or none is.
+- Each chosen row of the inventory is listed once, in order, with its own cells and one status, unless the output fails. No other row is listed.
+- Without `--only`, every row is chosen. With it, a row is chosen exactly when its cell in COLUMN counts as the same as VALUE.
+- A row is `due` exactly when its id isn't blank and every row with that id, chosen or not, may go. A row may go if no hold covers it, its series has rules, and the list's date is after the cutoff of each of them. So either all the rows with an id are due or none is.
 - A due row has been kept for the full calendar years of every rule of its series, and none of those is permanent or unreadable.
 - Adding holds, or further rules for a series that has some, never makes a row due.
 - If a row shows a cutoff, it's the one that the rule beside it gives, and no rule of its series gives a later one.
 
 ### Only tested
 - That the settings are read correctly, that each year ends on the day that they say and is named for it, and that C builds the same years on each run, up to 9999. The check of the 4-4-5 dates is itself only tested. A plain model in src/model.tests checks the dates, the periods and the notes.
-- Splitting a rule into lowercase words, the list of events, and which number a count's word or digits stand for. The proof takes those from the code.
-- Reading CSV, finding each record's cells by their columns' names, and handing the records on to the report or the list, and their rows to the CSV writer.
-- For a disposal list: which ids, series, column names and values read the same, turning a schedule's row into a rule and a hold's row into an id or a series, and refusing an unusable file. Also which status a row gets if it isn't due, its reason, which rule is shown on a tie or for a permanent series, that a cutoff is shown at all, the matters, which refusals are reported, and finding the holds that match no row. A plain model in src/disposal_model.tests checks the whole list, with and without `--only`.
+- Splitting a rule into lowercase words, and the list of events.
+- Reading CSV, which files are refused as unusable, and handing the rows on to the report or the list.
+- In a disposal list, which status a row gets if it isn't due, and its reason and matters. Also that a cutoff is shown at all, which rule is shown on a tie or for a permanent series, and which refusals and unmatched holds are reported. A plain model in src/disposal_model.tests checks the whole list, with and without `--only`.
 - Reading the command line, splitting `--only`, passing its rule, trigger, files, date and `--only` on, and refusing two rules for one record.
-- The rest of what's printed: the wording of periods, notes and reasons, the CSV itself, the other lines of `date`, and the exit codes.
+- The rest of what's printed: the periods and notes, the wording of reasons, the CSV itself, and the exit codes.

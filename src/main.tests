@@ -827,6 +827,48 @@ test "another department's row still blocks a chosen row with its id" with scena
   })
 }
 
+const list_header =
+  "id,series,trigger,status,holds,rule,cutoff,counted_from,counted_to,notes,refused\n"
+
+// A row's cells from `rule` on, for this rule and a trigger of 2010-01-01, bare and in quotes.
+const seven_years = "fiscal year end plus 7,2017-01-28,FY2010 (2009-02-01 to 2010-01-30),"
+  + "FY2017 (2016-01-31 to 2017-01-28),FY2013 has 53 weeks,"
+
+const seven_years_quoted = quoted_line(seven_years.split(',').map(cell => "{cell}"))
+
+test "another kind of space or hyphen hides no hold or rule" with scenarios {
+  inventory = """
+    id,series,trigger
+    Box 12,AP,2010-01-01
+    Box  12,AP,2010-01-01
+    Box\u{a0}12,AP,2010-01-01
+    Box12,AP,2010-01-01
+    Box-12,AP,2010-01-01
+    B9,AP-1,2010-01-01
+    B10,AP\u{2013}1,2010-01-01
+    """
+  schedule = """
+    series,rule
+    AP,fiscal year end plus 7
+    AP-1,fiscal year end plus 7
+    AP\u{2011}1,permanent
+    """
+  stdout = list_header + """
+    Box 12,AP,2010-01-01,held,Suit,{seven_years}
+    Box  12,AP,2010-01-01,held,Suit,{seven_years}
+    "Box\u{a0}12","AP","2010-01-01","held","Suit",{seven_years_quoted}
+    Box12,AP,2010-01-01,due,,{seven_years}
+    Box-12,AP,2010-01-01,due,,{seven_years}
+    B9,AP-1,2010-01-01,permanent,,permanent,,,,,
+    B10,AP\u{2013}1,2010-01-01,permanent,,permanent,,,,,
+
+    """
+  with_tool(() => {
+    expect run_disposal(inventory, schedule, "matter,id,series\nSuit,Box 12,\n")
+      == CommandResult { stdout }
+  })
+}
+
 fn run_files(files: Files, on: Date, only: Str? = none) -> CommandResult {
   run_disposal(files.inventory_text(), files.schedule_text(), files.holds_text(), "{on}", only)
 }

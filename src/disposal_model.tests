@@ -17,11 +17,11 @@ pub type Offset = Int where 0 <= it <= 1200
 pub type Chance = Int where 0 <= it <= 3
 
 // Three ways to write each name.
-fn spelled(prefix: Str, number: Few, spelling: Few) -> Text {
+fn spelled(number: Few, spelling: Few) -> Text {
   match spelling {
-    0 => "{prefix}-{number}"
-    1 => " {prefix.upper_ascii()}-{number}\u{a0}"
-    else => "{prefix}\u{200b}-{number}"
+    0 => "bin a-{number}"
+    1 => " BIN\u{a0}A\u{2011}{number}\u{a0}"
+    else => "bin \u{200b} a\u{2212}{number}"
   }
 }
 
@@ -40,8 +40,8 @@ fn Row.cells(self) -> List<Text> {
   [
     trigger,
     "2001-01-01",
-    if @has(:unknown_series) { "other" } else { spelled("n", @series, @spelling) },
-    if @has(:blank_id) { "\u{200b}" } else { spelled("n", @id, @spelling) },
+    if @has(:unknown_series) { "other" } else { spelled(@series, @spelling) },
+    if @has(:blank_id) { "\u{200b}" } else { spelled(@id, @spelling) },
   ]
 }
 
@@ -88,9 +88,9 @@ pub type Only = id(Few) | blank_id | series(Few)
 
 pub fn Only.option(self, spelling: Few) -> Text {
   match self {
-    :id(number) => "ID={spelled("n", number, spelling)}"
+    :id(number) => "ID={spelled(number, spelling)}"
     :blank_id => "id=" + " ".repeat(spelling)
-    :series(number) => " series ={spelled("n", number, spelling)}"
+    :series(number) => " series ={spelled(number, spelling)}"
   }
 }
 
@@ -119,13 +119,13 @@ pub fn Files.inventory_text(self) -> Text {
 }
 
 pub fn Files.schedule_text(self) -> Text {
-  lines = @schedule().map(rule => "{rule.wording()},{spelled("n", rule.series, rule.spelling)}")
+  lines = @schedule().map(rule => "{rule.wording()},{spelled(rule.series, rule.spelling)}")
   "rule,series\n" + lines.join("\n")
 }
 
 pub fn Files.holds_text(self) -> Text {
   lines = @holds.map(hold => {
-    name = spelled("n", hold.number, hold.spelling)
+    name = spelled(hold.number, hold.spelling)
     if hold.is_on_id { ",M{hold.matter},{name}" } else { "{name},M{hold.matter}," }
   })
 

@@ -1,0 +1,77 @@
+// Which names are the same. A hold or a rule that's under a name that only looks like its row's
+// would be missed, and the row could be due.
+
+// A name as a person reads it is a list of these.
+type Symbol = b | e | e_acute | one | space | hyphen | nothing
+
+// The ways to type each symbol, with the plainest first. They're written out here so as not to
+// depend on the library that the code uses.
+fn Symbol.ways(self) -> List<Text> {
+  match self {
+    :b => ["b", "B"]
+    :e => ["e", "E"]
+    :e_acute => ["\u{e9}", "\u{c9}", "e\u{301}", "E\u{200b}\u{301}"]
+    :one => ["1"]
+    :space => each_char(
+      " \t\n\u{b}\u{c}\r\u{85}\u{a0}\u{1680}\u{2000}\u{2001}\u{2002}\u{2003}\u{2004}\u{2005}"
+        + "\u{2006}\u{2007}\u{2008}\u{2009}\u{200a}\u{2028}\u{2029}\u{202f}\u{205f}\u{3000}"
+    )
+    :hyphen => each_char("-\u{2010}\u{2011}\u{2012}\u{2013}\u{2014}\u{2015}\u{2212}")
+    :nothing => ["", "\u{ad}", "\u{200b}", "\u{2060}", "\u{fe0f}", "\u{feff}"]
+  }
+}
+
+fn each_char(text: Str) -> List<Text> { text.char_list().map(c => "{c}") }
+
+data Typed { symbol: Symbol, way: u8 }
+
+fn Typed.text(self) -> Text {
+  ways = @symbol.ways()
+  ways[Int(@way) % ways.size]
+}
+
+fn name_of(typed: [Typed]) -> Name { Name(typed.map(piece => piece.text()).join("")) }
+
+// The symbols typed plainly, with one space between words.
+fn reading(symbols: [Symbol]) -> Text {
+  symbols.map(symbol => copy symbol.ways()[0]).join("").words().list().join(" ")
+}
+
+test "a name is the same however it's typed" (typed: List<Typed>) {
+  plain = reading(typed.map(piece => piece.symbol))
+  expect name_of(typed) == Name(plain)
+  expect name_of(typed).is_blank() == plain.is_empty()
+}
+
+test "changing one symbol gives another name, unless it reads the same" (
+  before: List<Typed>,
+  after: List<Typed>,
+  way: u8,
+) {
+  choices = Symbol.all.map(symbol => before + [Typed { symbol, way }] + after)
+  names = choices.map(typed => name_of(typed))
+  readings = choices.map(typed => reading(typed.map(piece => piece.symbol)))
+  for at in 0..choices.size {
+    for other in 0..at {
+      expect (names[at] == names[other]) == (readings[at] == readings[other])
+    }
+  }
+}
+
+// The last code point of the Basic Multilingual Plane, which has every space and hyphen.
+const last_code: u32 = 0xffff
+
+test "no other look-alike counts as one of these symbols" {
+  set_time_limit(120s)
+  var chars_by_name = Map<Name, List<Text>>()
+  for code in 0..=last_code {
+    c = Char.of(code) else continue
+    chars_by_name.get_or_insert(Name("x{c}y"), []).push("{c}")
+  }
+
+  for symbol in Symbol.all {
+    if symbol is :nothing { continue }
+    ways = symbol.ways().filter(way => way.char_count() == 1)
+    expect chars_by_name.get(Name("x{ways[0]}y")) == ways.sorted()
+  }
+}

@@ -14,6 +14,7 @@ There are none.
 8. The program never chooses between two rules. A second `--rule`, a second rule column, or `--rule` for a file that has a rule column, is refused. So is an inventory that has a rule column. A series' rules in a schedule all bind, so its cutoff is the latest of theirs.
 9. A row is due only if no row with its id is refused, held, permanent or waiting, and the list's date is after the cutoff of every rule of each of them. That includes the rows that `--only` leaves out, so the option never changes a row's status.
 10. Adding a hold, or a further rule for a series that already has one, never makes a row due.
+11. Names that differ only in the ways that README.md lists under Names are the same name, wherever they're compared.
 
 ## Other rules
 - "The fiscal quarter after termination" is the next quarter, unless that's short, and never the one that the termination is in. "The fiscal quarter of termination" gives that one.
@@ -25,8 +26,8 @@ There are none.
 - A trigger on February 29 has its anniversary on March 1 in a year with no February 29.
 - A 53-week or transition year gets a note if its last day is between the trigger and the close that's counted to, inclusive. After those comes a note for a short period that was passed over, and then one for each way in which the cutoff was moved later.
 - The calendar ends with the last fiscal year that ends by 9999-12-31. A trigger outside it, a count that runs past it, or an anniversary after 9999, is refused.
-- Column names ignore capitals, surrounding spaces of any kind and invisible characters, and other columns are ignored. A blank rule is refused.
-- An id, a series or a matter is blank if it has only spaces and invisible characters. Spaces inside an id or a series count, and so do accents.
+- Columns that a command doesn't need are ignored. A blank rule is refused.
+- An id, a series or a matter is blank if it has only spaces and invisible characters.
 - Matters are compared exactly as they're written, so "Tax audit" and "tax audit" are both listed. Each takes its place from the first of its holds that covers the row.
 - A rule in a schedule that can't be read, such as a blank one, refuses just the rows of its series, even if that's also permanent. A trigger that isn't a date refuses a permanent row too.
 - A hold's id counts as found even if the only row that has it is refused, or is left out by `--only`. A hold on a series that no row has isn't reported.

@@ -21,7 +21,7 @@ It exits with 1 if it refused a rule, a trigger or a row, or found no row for a 
     $ tmp/main -c examples/company.json disposal examples/inventory.csv \
         --schedule examples/schedule.csv --on 2027-01-07 --holds examples/holds.csv
 
-`disposal` says which rows of an inventory may be disposed of on a date. Its files are CSV, like `records`'s. Ids and series are compared as column names are, ignoring capitals, surrounding spaces and invisible characters.
+`disposal` says which rows of an inventory may be disposed of on a date. Its files are CSV, like `records`'s. Ids and series are compared as [names](#names).
 - The **inventory** has `id`, `series` and `trigger`, and mustn't have a `rule` column. Rows may share an id, as when one box holds several series.
 - The **schedule** has `series` and `rule`. A rule is one of those below, or `permanent`, which only a schedule accepts. All of a series' rules bind: its cutoff is the latest, from the first listed rule on a tie, and any `permanent` rule makes it permanent. A blank series makes the file unusable.
 - The **holds** are optional, and have `matter`, `id` and `series`. A hold has a matter and either an id or a series, and covers every row with it. Any other row, or a series that isn't in the schedule, makes the file unusable.
@@ -50,6 +50,12 @@ Each refused row is reported on standard error. So is each hold whose id no row 
 - If no row is chosen, it prints the header, names VALUE on standard error and exits with 1.
 - It prints nothing and exits with 2 if the option is repeated, has no `=` or has a blank COLUMN, or if the inventory has no such column or several.
 
+## Names
+A name is an id, a series, a column's name or either part of `--only`. Cells are printed as they were written, but wherever names are compared:
+- Capitals, surrounding spaces and invisible characters are ignored.
+- Inside a name, any run of spaces of any kind, tabs and line breaks included, counts as one space.
+- Each of U+2010 to U+2015, and U+2212, counts as `-`.
+
 ## Rules
     fiscal PERIOD end plus COUNT [[fiscal] years]
     close of [the] fiscal PERIOD [of|after [the] EVENT] plus COUNT [[fiscal] years]
@@ -70,6 +76,7 @@ The cutoff is the close of the same period COUNT fiscal years later. If a transi
 - `transition` is optional. It has to start the day after an old year end, last from 1 to 363 `days`, and finish on a `new_year_end`.
 
 ## Limits
+- `Box12`, `Box-12` and `Box 12` are different names. So are names that differ in an accent, or in any look-alike that isn't listed under Names, such as a Cyrillic `В` for `B`. A hold or a rule for one doesn't cover the other.
 - Only a column named `rule` holds rules, so `--rule` applies whatever the other columns say, even one named "Retention Rule".
 - A CSV file needn't end with a line break, so a file that's cut inside its last rule, from "plus 25" to "plus 2", can't be detected.
 - The report and the disposal list are for a spreadsheet and guard against formulas, so another program sees the id `-A1` as `'-A1`.

@@ -7,12 +7,18 @@ import unicode
 pub data BadFile { reason: Text }
 
 // A column's name, an id or a series as a person reads it, without its capitals, surrounding spaces
-// or invisible characters. A character that doesn't show mustn't hide a column, a rule or a hold.
+// or invisible characters, and with one kind of space and of hyphen. The way that a name was typed
+// mustn't hide a column, a rule or a hold.
 pub type Name { key: Text }
 
+fn is_hyphen(c: Char) -> Bool { c is '\u{2010}'..='\u{2015}' | '\u{2212}' }
+
 pub fn Name.new(cell: Str) -> Name {
+  // Invisible characters go first, so that one can't split a run of spaces.
   visible = unicode.split_where(cell, unicode.is_default_ignorable).join("")
-  Name { key: unicode.name_key(visible) }
+  spaced = unicode.words(visible).join(" ")
+  plain = unicode.split_where(spaced, is_hyphen).join("-")
+  Name { key: unicode.name_key(plain) }
 }
 
 pub fn Name.is_blank(self) -> Bool { @key.is_empty() }

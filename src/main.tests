@@ -231,8 +231,9 @@ test "a file that can't be used prints no cutoffs" with scenarios {
 
 test "--rule can't override a rule column whose name has a character that doesn't show"
     with scenarios {
-  // A no-break space comes from pasted text, and a byte-order mark from joining two exports.
-  name = each("rule\u{a0}", "\u{feff}rule")
+  // A no-break space comes from pasted text, a byte-order mark from joining two exports, and a
+  // control character from a barcode scanner.
+  name = each("rule\u{a0}", "\u{feff}rule", "rule\u{1f}")
   input = "id,trigger,{name}\nA,2019-03-15,fiscal year end plus 30\n"
   with_tool(() => {
     expect run_records(input, "--rule 'fiscal year end plus 1'")
@@ -866,6 +867,42 @@ test "another kind of space or hyphen hides no hold or rule" with scenarios {
   with_tool(() => {
     expect run_disposal(inventory, schedule, "matter,id,series\nSuit,Box 12,\n")
       == CommandResult { stdout }
+  })
+}
+
+test "a control character hides no hold or rule, and doesn't fill an id" with scenarios {
+  inventory = """
+    id,series,trigger
+    B1,AP,2010-01-01
+    B1\u{1d},AP,2010-01-01
+    B\u{7f}1,AP,2010-01-01
+    B2,GOV,2010-01-01
+    \u{1f},AP,2010-01-01
+    B3,AP,2010-01-01
+    """
+  schedule = """
+    series,rule
+    AP,fiscal year end plus 7
+    GOV,fiscal year end plus 7
+    GOV\u{1f},permanent
+    """
+  stdout = list_header + """
+    B1,AP,2010-01-01,held,Suit,{seven_years}
+    "B1\u{1d}","AP","2010-01-01","held","Suit",{seven_years_quoted}
+    B\u{7f}1,AP,2010-01-01,held,Suit,{seven_years}
+    B2,GOV,2010-01-01,permanent,,permanent,,,,,
+    "\u{1f}","AP","2010-01-01","refused","","","","","","","the id is blank"
+    B3,AP,2010-01-01,due,,{seven_years}
+
+    """
+  stderr = """
+    fiscal-cutoff: inventory.csv: line 6: the id is blank
+    fiscal-cutoff: refused 1 of 6 rows
+
+    """
+  with_tool(() => {
+    expect run_disposal(inventory, schedule, "matter,id,series\nSuit,B1,\n")
+      == CommandResult { exit_code: 1, stdout, stderr }
   })
 }
 

@@ -21,7 +21,7 @@ fn spelled(number: Few, spelling: Few) -> Text {
   match spelling {
     0 => "bin a-{number}"
     1 => " BIN\u{a0}A\u{2011}{number}\u{a0}"
-    else => "bin \u{200b} a\u{2212}{number}"
+    else => "bin \u{200b} a\u{2212}{number}\u{1d}"
   }
 }
 
@@ -41,7 +41,7 @@ fn Row.cells(self) -> List<Text> {
     trigger,
     "2001-01-01",
     if @has(:unknown_series) { "other" } else { spelled(@series, @spelling) },
-    if @has(:blank_id) { "\u{200b}" } else { spelled(@id, @spelling) },
+    if @has(:blank_id) { "\u{200b}\u{1f}" } else { spelled(@id, @spelling) },
   ]
 }
 

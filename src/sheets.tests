@@ -17,8 +17,43 @@ fn Symbol.ways(self) -> List<Text> {
         + "\u{2006}\u{2007}\u{2008}\u{2009}\u{200a}\u{2028}\u{2029}\u{202f}\u{205f}\u{3000}"
     )
     :hyphen => each_char("-\u{2010}\u{2011}\u{2012}\u{2013}\u{2014}\u{2015}\u{2212}")
-    :nothing => ["", "\u{ad}", "\u{200b}", "\u{2060}", "\u{fe0f}", "\u{feff}"]
+    :nothing => [""] + invisibles()
   }
+}
+
+// The control characters that aren't spaces, and then those that Unicode calls default-ignorable.
+const invisible_ranges: [(u32, u32)] = [
+  (0x0, 0x8),
+  (0xe, 0x1f),
+  (0x7f, 0x84),
+  (0x86, 0x9f),
+  (0xad, 0xad),
+  (0x34f, 0x34f),
+  (0x61c, 0x61c),
+  (0x115f, 0x1160),
+  (0x17b4, 0x17b5),
+  (0x180b, 0x180f),
+  (0x200b, 0x200f),
+  (0x202a, 0x202e),
+  (0x2060, 0x206f),
+  (0x3164, 0x3164),
+  (0xfe00, 0xfe0f),
+  (0xfeff, 0xfeff),
+  (0xffa0, 0xffa0),
+  (0xfff0, 0xfff8),
+]
+
+fn invisibles() -> List<Text> {
+  invisible_ranges.flat_map(((first, last)) => chars_in(first, last))
+}
+
+fn chars_in(first: u32, last: u32) -> List<Text> {
+  var chars = List<Text>()
+  for code in first..=last {
+    if Char.of(code) is some(c) { chars.push("{c}") }
+  }
+
+  chars
 }
 
 fn each_char(text: Str) -> List<Text> { text.char_list().map(c => "{c}") }
@@ -58,20 +93,15 @@ test "changing one symbol gives another name, unless it reads the same" (
   }
 }
 
-// The last code point of the Basic Multilingual Plane, which has every space and hyphen.
-const last_code: u32 = 0xffff
-
+// This tries the Basic Multilingual Plane, which has every space, hyphen and control character.
 test "no other look-alike counts as one of these symbols" {
   set_time_limit(120s)
   var chars_by_name = Map<Name, List<Text>>()
-  for code in 0..=last_code {
-    c = Char.of(code) else continue
-    chars_by_name.get_or_insert(Name("x{c}y"), []).push("{c}")
-  }
+  for c in chars_in(0, 0xffff) { chars_by_name.get_or_insert(Name("x{c}y"), []).push(c) }
 
   for symbol in Symbol.all {
-    if symbol is :nothing { continue }
-    ways = symbol.ways().filter(way => way.char_count() == 1)
-    expect chars_by_name.get(Name("x{ways[0]}y")) == ways.sorted()
+    ways = symbol.ways()
+    expect chars_by_name.get(Name("x{ways[0]}y"))
+      == ways.filter(way => way.char_count() == 1).sorted()
   }
 }

@@ -27,7 +27,7 @@ There are none.
 - A 53-week or transition year gets a note if its last day is between the trigger and the close that's counted to, inclusive. After those comes a note for a short period that was passed over, and then one for each way in which the cutoff was moved later.
 - The calendar ends with the last fiscal year that ends by 9999-12-31. A trigger outside it, a count that runs past it, or an anniversary after 9999, is refused.
 - Columns that a command doesn't need are ignored. A blank rule is refused.
-- An id, a series or a matter is blank if it has only spaces and invisible characters.
+- An id, a series or a matter is blank if it has only spaces and invisible characters, such as control characters.
 - Matters are compared exactly as they're written, so "Tax audit" and "tax audit" are both listed. Each takes its place from the first of its holds that covers the row.
 - A rule in a schedule that can't be read, such as a blank one, refuses just the rows of its series, even if that's also permanent. A trigger that isn't a date refuses a permanent row too.
 - A hold's id counts as found even if the only row that has it is refused, or is left out by `--only`. A hold on a series that no row has isn't reported.

@@ -52,7 +52,7 @@ Each refused row is reported on standard error. So is each hold whose id no row 
 
 ## Names
 A name is an id, a series, a column's name or either part of `--only`. Cells are printed as they were written, but wherever names are compared:
-- Capitals, surrounding spaces and invisible characters are ignored.
+- Capitals, surrounding spaces and invisible characters are ignored. Those include the zero-width space, and every control character that isn't a space.
 - Inside a name, any run of spaces of any kind, tabs and line breaks included, counts as one space.
 - Each of U+2010 to U+2015, and U+2212, counts as `-`.
 

@@ -923,7 +923,11 @@ fn check_list(files: Files, on: Date, only: Only? = none, spelling: Few = 0) {
   is_clean = places.is_empty() and not is_none_chosen
   expect outcome.exit_code == if is_clean { 0 } else { 1 }
   expect messages.size == if is_clean { 0 } else { places.size + 1 }
-  if option is some(text) { expect outcome.stderr.contains(text) == is_none_chosen }
+  if option is some(text) {
+    escaped = text.replace("\u{1d}", `\x1d`)
+    expect outcome.stderr.contains(escaped) == is_none_chosen
+  }
+
   for at, place in places { expect messages[at].starts_with("fiscal-cutoff: {place}: ") }
 }
 

@@ -11,11 +11,15 @@ pub data BadFile { reason: Text }
 // mustn't hide a column, a rule or a hold.
 pub type Name { key: Text }
 
+fn is_invisible(c: Char) -> Bool {
+  unicode.is_default_ignorable(c) or (unicode.category(c) is :control and not c.is_space())
+}
+
 fn is_hyphen(c: Char) -> Bool { c is '\u{2010}'..='\u{2015}' | '\u{2212}' }
 
 pub fn Name.new(cell: Str) -> Name {
   // Invisible characters go first, so that one can't split a run of spaces.
-  visible = unicode.split_where(cell, unicode.is_default_ignorable).join("")
+  visible = unicode.split_where(cell, is_invisible).join("")
   spaced = unicode.words(visible).join(" ")
   plain = unicode.split_where(spaced, is_hyphen).join("-")
   Name { key: unicode.name_key(plain) }

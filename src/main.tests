@@ -906,6 +906,35 @@ test "a control character hides no hold or rule, and doesn't fill an id" with sc
   })
 }
 
+test "Turkish capitals hide no hold, rule or chosen row" with scenarios {
+  inventory = """
+    id,series,trigger,owner
+    SATIŞ-1,AP,2010-01-01,SATIŞ
+    Satış-1,AP,2010-01-01,Satış
+    B2,idari,2010-01-01,Satış
+    B3,AP,2010-01-01,Satis
+    B4,AP,2010-01-01,satış
+    """
+  schedule = """
+    series,rule
+    AP,fiscal year end plus 7
+    idari,fiscal year end plus 7
+    İDARİ,permanent
+    """
+  stdout = department_header + """
+    SATIŞ-1,AP,2010-01-01,SATIŞ,held,Suit,{seven_years}
+    Satış-1,AP,2010-01-01,Satış,held,Suit,{seven_years}
+    B2,idari,2010-01-01,Satış,permanent,,permanent,,,,,
+    B4,AP,2010-01-01,satış,due,,{seven_years}
+
+    """
+  hold_list = "matter,id,series\nSuit,SATIŞ-1,\n"
+  with_tool(() => {
+    expect run_disposal(inventory, schedule, hold_list, only: "owner=Satış")
+      == CommandResult { stdout }
+  })
+}
+
 fn run_files(files: Files, on: Date, only: Str? = none) -> CommandResult {
   run_disposal(files.inventory_text(), files.schedule_text(), files.holds_text(), "{on}", only)
 }

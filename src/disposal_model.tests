@@ -20,8 +20,8 @@ pub type Chance = Int where 0 <= it <= 3
 fn spelled(number: Few, spelling: Few) -> Text {
   match spelling {
     0 => "bin a-{number}"
-    1 => " BIN\u{a0}A\u{2011}{number}\u{a0}"
-    else => "bin \u{200b} a\u{2212}{number}\u{1d}"
+    1 => " BİN\u{a0}A\u{2011}{number}\u{a0}"
+    else => "bın \u{200b} a\u{2212}{number}\u{1d}"
   }
 }
 

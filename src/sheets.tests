@@ -2,7 +2,7 @@
 // would be missed, and the row could be due.
 
 // A name as a person reads it is a list of these.
-type Symbol = b | e | e_acute | one | space | hyphen | nothing
+type Symbol = b | e | e_acute | e_dot | i | i_acute | i_dot_below | one | space | hyphen | nothing
 
 // The ways to type each symbol, with the plainest first. They're written out here so as not to
 // depend on the library that the code uses.
@@ -11,6 +11,10 @@ fn Symbol.ways(self) -> List<Text> {
     :b => ["b", "B"]
     :e => ["e", "E"]
     :e_acute => ["\u{e9}", "\u{c9}", "e\u{301}", "E\u{200b}\u{301}"]
+    :e_dot => ["\u{117}", "\u{116}", "e\u{307}"]
+    :i => ["i", "I", "ı", "İ", "I\u{307}", "i\u{307}", "ı\u{307}", "İ\u{307}", "I\u{1d}\u{307}"]
+    :i_acute => ["\u{ed}", "\u{cd}", "i\u{301}", "ı\u{301}", "İ\u{301}"]
+    :i_dot_below => ["\u{1ecb}", "\u{1eca}", "ı\u{323}", "İ\u{323}", "\u{1eca}\u{307}"]
     :one => ["1"]
     :space => each_char(
       " \t\n\u{b}\u{c}\r\u{85}\u{a0}\u{1680}\u{2000}\u{2001}\u{2002}\u{2003}\u{2004}\u{2005}"
@@ -104,4 +108,19 @@ test "no other look-alike counts as one of these symbols" {
     expect chars_by_name.get(Name("x{ways[0]}y"))
       == ways.filter(way => way.char_count() == 1).sorted()
   }
+}
+
+test "every letter is the same as its capital and its lowercase" {
+  set_time_limit(120s)
+  for c in chars_in(0, 0xffff) {
+    for other in [unicode.upper(c), unicode.lower(c), unicode.lower_simple(c)] {
+      if other != c { expect Name(other) == Name(c) }
+    }
+  }
+}
+
+test "a dot that isn't an i's own is an accent" {
+  expect Name("\u{ed}\u{307}") != Name("\u{ed}")
+  expect Name("ib\u{307}") != Name("ib")
+  expect Name("i \u{307}") != Name("i")
 }

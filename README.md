@@ -55,6 +55,7 @@ A name is an id, a series, a column's name or either part of `--only`. Cells are
 - Capitals, surrounding spaces and invisible characters are ignored. Those include the zero-width space, and every control character that isn't a space.
 - Inside a name, any run of spaces of any kind, tabs and line breaks included, counts as one space.
 - Each of U+2010 to U+2015, and U+2212, counts as `-`.
+- `i`, `I`, `ı` and `İ` all count as one letter.
 
 ## Rules
     fiscal PERIOD end plus COUNT [[fiscal] years]

@@ -935,6 +935,49 @@ test "Turkish capitals hide no hold, rule or chosen row" with scenarios {
   })
 }
 
+fn ditto_failure(file: Str, line: Int) -> CommandResult {
+  failure(2, "{file}: line {line}: a pair of quotes looks like ditto marks, which would hide a row")
+}
+
+test "ditto marks make any file unusable" with scenarios {
+  inventory = "id,series,trigger\nB1,AP,2010-01-01\nB2,AP,2010-01-01\nB3,AP,2010-01-01\n"
+  schedule = "series,rule\nAP,fiscal year end plus 7\n"
+  with_tool(() => {
+    expect run_disposal(inventory, schedule, "matter,id,series\nSuit,B1,\n\",B2,\n\",B3,\n")
+      == ditto_failure("holds.csv", 3)
+    expect run_disposal(inventory, schedule + "\",permanent\n\",fiscal year end plus 3\n")
+      == ditto_failure("schedule.csv", 3)
+    expect run_disposal(inventory + "B4,\",2010-01-01\nB5,\",2010-01-01\n", schedule)
+      == ditto_failure("inventory.csv", 5)
+    expect run_records(
+      "id,trigger,rule\nA,2010-01-01,fiscal year end plus 7\nB,2010-01-01,\"\nC,2010-01-01,\"\n"
+    ) == ditto_failure("in.csv", 3)
+  })
+}
+
+test "other cells of several lines are accepted" with scenarios {
+  inventory = "id,series,trigger\nB1,AP,2010-01-01\nB2,HR,2010-01-01\n"
+  schedule = """
+    series,title,rule
+    AP,"Invoices,
+    credit notes,
+    ",fiscal year end plus 7
+    HR,"
+    Personnel
+    ",fiscal year end plus 7
+    AP,"",Fiscal Year End plus 7
+    AP,,fiscal year end plus 7
+    """
+  stdout = list_header + """
+    B1,AP,2010-01-01,due,,{seven_years}
+    B2,HR,2010-01-01,due,,{seven_years}
+
+    """
+  with_tool(() => {
+    expect run_disposal(inventory, schedule) == CommandResult { stdout }
+  })
+}
+
 fn run_files(files: Files, on: Date, only: Str? = none) -> CommandResult {
   run_disposal(files.inventory_text(), files.schedule_text(), files.holds_text(), "{on}", only)
 }

@@ -1,7 +1,7 @@
 # Notes
 
 ## Open questions
-There are none.
+- Should the test for ditto marks be wider? The ticket says that a pair never silently swallows a row, but also that cells of any other shape stay accepted. Those clash for the line `" ,B2,` followed by `",B3,`, whose cell starts with a space, and for a cell that's only a line break. The program follows the ticket's exact rule, so such a file is accepted and B2's hold is lost. README.md's limits give both cases. Ignoring spaces at a cell's ends would catch the first, but would refuse a few more real cells.
 
 ## What must always hold
 1. The cutoff that's printed, by any command, is never earlier than the rule's number of ordinary calendar years after that record's trigger.
@@ -15,6 +15,7 @@ There are none.
 9. A row is due only if no row with its id is refused, held, permanent or waiting, and the list's date is after the cutoff of every rule of each of them. That includes the rows that `--only` leaves out, so the option never changes a row's status.
 10. Adding a hold, or a further rule for a series that already has one, never makes a row due.
 11. Names that differ only in the ways that README.md lists under Names are the same name, wherever they're compared.
+12. A pair of ditto marks never silently swallows a row, apart from the two cases in the open question.
 
 ## Other rules
 - "The fiscal quarter after termination" is the next quarter, unless that's short, and never the one that the termination is in. "The fiscal quarter of termination" gives that one.
@@ -38,6 +39,7 @@ There are none.
 - In a rule or around a trigger, only ASCII spaces count as spaces, so a no-break space gets it refused. That goes for `permanent` and for a blank trigger too.
 - A blank line in a CSV file isn't a record, but a row of empty cells is, and is refused.
 - A CSV file with broken quoting or a row of the wrong width is refused whole, and nothing is printed.
+- The test for ditto marks covers the header too, and comes before the test of a row's width. Its line breaks are CR and LF.
 - A CSV file needn't end with a line break, so one that's cut inside its last rule can't be detected.
 - The report and the disposal list are for a spreadsheet, so a cell that could run as a formula starts with `'`. One is also put inside a cell, where a formula could start after a comma, a semicolon, a tab or a line break.
 - An unknown field in the settings is refused.

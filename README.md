@@ -15,6 +15,8 @@ Build it with `stet build`, which needs a C compiler. Keep tmp/main.foreign besi
 
 `records` reads a CSV file in UTF-8 with the columns `id`, `trigger` (YYYY-MM-DD) and `rule`, and prints a CSV row for each record. If the file has no rule column, give one rule for all of it with `--rule`. A refused record, like the last one in that example, gets a reason in place of a cutoff.
 
+**Don't use ditto marks (`"`) in any CSV file,** since two of them are read as the quotes around one cell, which swallows the rows between. So a file is unusable if any cell contains both a comma and a line break, and starts with either and ends with either. The message names the line on which that row starts. Other cells of several lines are accepted.
+
 It exits with 1 if it refused a rule, a trigger or a row, or found no row for a hold or for `--only`, with 2 if it couldn't use the command line or a whole file, and with 101 if it couldn't finish its output.
 
 ## The disposal list
@@ -78,6 +80,9 @@ The cutoff is the close of the same period COUNT fiscal years later. If a transi
 
 ## Limits
 - `Box12`, `Box-12` and `Box 12` are different names. So are names that differ in an accent, or in any look-alike that isn't listed under Names, such as a Cyrillic `В` for `B`. A hold or a rule for one doesn't cover the other.
+- Ditto marks are only known by the shape of the cell that they make. So a real cell of that shape is refused too, and has to be reworded. And they can still swallow a row unnoticed in two ways:
+  - There's a space or other text just after the first mark or just before the second, as in the line `" ,B2,` followed by `",B3,`.
+  - One line ends with a mark and the next starts with one, and further marks on those lines happen to give the joined row the right width.
 - Only a column named `rule` holds rules, so `--rule` applies whatever the other columns say, even one named "Retention Rule".
 - A CSV file needn't end with a line break, so a file that's cut inside its last rule, from "plus 25" to "plus 2", can't be detected.
 - The report and the disposal list are for a spreadsheet and guard against formulas, so another program sees the id `-A1` as `'-A1`.

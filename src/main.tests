@@ -17,6 +17,10 @@ fn failure(exit_code: u8, message: Str) -> CommandResult {
   CommandResult { exit_code, stderr: "fiscal-cutoff: {message}\n" }
 }
 
+fn ditto_failure(file: Str, line: Int) -> CommandResult {
+  failure(2, "{file}: line {line}: a pair of quotes looks like ditto marks, which would hide a row")
+}
+
 test "one rule and trigger" with scenarios {
   stdout = """
     Cutoff:       2024-06-29
@@ -328,6 +332,11 @@ fn quoted_line(cells: [Text]) -> Text {
 fn check_report(entries: [Entry], line_ending: Str) {
   lines = ["id,trigger,rule"] + entries.map(entry => quoted_line(entry.cells()))
   outcome = run_records(lines.join(line_ending))
+  if entries.find_where(entry => samples.has_ditto_shape(entry.id)) is some(at) {
+    expect outcome == ditto_failure("in.csv", lines[..=at].sum(line => line.count("\n") + 1) + 1)
+    return
+  }
+
   rows = csv.rows(outcome.stdout, ',')
   expect rows.size == entries.size + 1
   for at, entry in entries {
@@ -385,6 +394,7 @@ test "records with awkward or repeated ids keep their rows" with scenarios {
     "a\nb",
     "a\r\n\r\nb",
     "\r",
+    "\r\n,",
     "=1",
     "'=1",
     "\u{feff}",
@@ -933,10 +943,6 @@ test "Turkish capitals hide no hold, rule or chosen row" with scenarios {
     expect run_disposal(inventory, schedule, hold_list, only: "owner=Satış")
       == CommandResult { stdout }
   })
-}
-
-fn ditto_failure(file: Str, line: Int) -> CommandResult {
-  failure(2, "{file}: line {line}: a pair of quotes looks like ditto marks, which would hide a row")
 }
 
 test "ditto marks make any file unusable" with scenarios {

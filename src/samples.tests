@@ -1,4 +1,4 @@
-// Companies and dates that several modules' tests share.
+// Companies, dates and helpers that several modules' tests share.
 
 import time { Date }
 import ./settings { Settings, Transition, YearEnd }
@@ -55,4 +55,12 @@ pub fn Company.settings(self) -> Settings {
   })
 
   Settings { first_year: @first_year, year_end: @before, transition }
+}
+
+// Whether the cell has both a comma and a line break, and starts with either and ends with either.
+pub fn has_ditto_shape(cell: Str) -> Bool {
+  (shape, edges) = (cell.replace("\r", "\n"), [",", "\n"])
+  edges.all(edge => shape.contains(edge))
+    and edges.any(edge => shape.starts_with(edge))
+    and edges.any(edge => shape.ends_with(edge))
 }

@@ -53,8 +53,27 @@ pub fn Name.is_blank(self) -> Bool { @key.is_empty() }
 // hide the rows after it.
 pub type Sheet { reader: csv.Reader, pub readonly header: List<Text> }
 
+fn is_line_break(byte: u8) -> Bool { byte is '\r' | '\n' }
+
+fn ends_cell(byte: u8) -> Bool { byte == ',' or is_line_break(byte) }
+
+// CSV reads two ditto marks as the quotes around one cell, which takes in the rows between them.
+fn is_between_dittos(cell: [u8]) -> Bool {
+  cell.has(',')
+    and cell.any(is_line_break)
+    and ends_cell(cell[0])
+    and ends_cell(cell[cell.size - 1])
+}
+
 fn read_row(edit reader: csv.Reader) -> Bool {
-  reader.next() catch e { fail BadFile { reason: "{e}" } }
+  has_row = reader.next() catch e { fail BadFile { reason: "{e}" } }
+  if has_row and reader.row.any(cell => is_between_dittos(cell)) {
+    fail BadFile {
+      reason: "line {reader.line}: a pair of quotes looks like ditto marks, which would hide a row",
+    }
+  }
+
+  has_row
 }
 
 pub fn open(text: Str) -> Sheet {

@@ -1,5 +1,7 @@
-// Which names are the same. A hold or a rule that's under a name that only looks like its row's
-// would be missed, and the row could be due.
+// A hold or a rule could be missed, and its row be due, if its name were typed in another way or
+// ditto marks swallowed its line.
+
+import ./samples
 
 // A name as a person reads it is a list of these.
 type Symbol = b | e | e_acute | e_dot | i | i_acute | i_dot_below | one | space | hyphen | nothing
@@ -191,13 +193,8 @@ test "of all short cells, just those with the shape of a swallowed row are refus
   }
 
   for cell in cells {
-    shape = cell.replace("\r", "\n")
-    is_ditto = [",", "\n"].all(edge => shape.contains(edge))
-      and [",", "\n"].any(edge => shape.starts_with(edge))
-      and [",", "\n"].any(edge => shape.ends_with(edge))
-
     text = "a,b\nx,\"" + cell.replace(`"`, `""`) + "\"\n"
-    if is_ditto {
+    if samples.has_ditto_shape(cell) {
       expect problem(text) is some(reason) and reason.contains("ditto")
     } else {
       expect all_rows(text) == [["a", "b"], ["x", cell]]

@@ -18,6 +18,12 @@ pub type Schedule {
   pub readonly entries: List<Entry> = [],
   by_series: Map<Name, List<Entry>> = Map(),
 }
+  // A series has each term only once, so a repeated rule is no more work for any record.
+  claim every _, group in @by_series {
+    every at, entry in group {
+      every earlier in group[..at] { earlier.term != entry.term }
+    }
+  }
   // The index has each entry under its own series, and nothing else.
   claim every entry in @entries {
     @by_series.get(entry.series) is some(group) and group.has(entry)

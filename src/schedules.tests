@@ -1,3 +1,4 @@
+import ./calendar { Fiscal }
 import ./samples { mover }
 
 // How long a record of the series AP is kept under a schedule with these rows.
@@ -63,6 +64,40 @@ test "one cutoff that can't be placed refuses the record" {
 test "a series that isn't in the schedule is refused" {
   expect outcome([each("", "A P,permanent", "APS,permanent")], "soon")
     == "refused: the series isn't in the schedule"
+}
+
+// Ways to write each of a few terms.
+const wordings: [[Str; 2]] = [
+  ["fiscal year end plus 3", "Close of the fiscal year of payment + three years"],
+  ["close of the fiscal quarter after payment plus 3", "end of fiscal quarter after filing + 3"],
+  ["fiscal quarter end plus 3", "fiscal quarter close plus 3"],
+  ["fiscal year end plus 2", " fiscal  year end plus two"],
+]
+
+data Wording { term: u8, is_reworded: Bool }
+
+fn Wording.ways(self) -> [Str; 2] { wordings[Int(@term) % wordings.size] }
+
+// The outcome, and how many periods the calendar was asked for.
+fn outcome_and_work(listed: [Wording], trigger: Str) -> (Text, Int) {
+  rows = listed.map(wording => "AP,{wording.ways()[Int(wording.is_reworded)]}")
+  before = Fiscal.period_at.calls.size
+  answer = outcome(rows.map(row => row[..]), trigger)
+  (answer, Fiscal.period_at.calls.size - before)
+}
+
+test "repeating a rule, in any words, changes neither the outcome nor the work" (
+  listed: List<Wording>,
+) {
+  var once = List<Wording>()
+  for wording in listed {
+    if once.all(earlier => earlier.ways() != wording.ways()) { once.push(wording) }
+  }
+
+  // On these days the year's rule is the latest, then ties with the quarter's, and then isn't.
+  for trigger in ["2020-08-03", "2021-02-01", "2021-05-03"] {
+    expect outcome_and_work(listed, trigger) == outcome_and_work(once, trigger)
+  }
 }
 
 fn problem(text: Str) -> Text? {

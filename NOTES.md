@@ -31,6 +31,7 @@
 - An id, a series or a matter is blank if it has only spaces and invisible characters, such as control characters.
 - Matters are compared exactly as they're written, so "Tax audit" and "tax audit" are both listed. Each takes its place from the first of its holds that covers the row.
 - A rule in a schedule that can't be read, such as a blank one, refuses just the rows of its series, even if that's also permanent. A trigger that isn't a date refuses a permanent row too.
+- Repeating a rule for a series, in the same words or others, changes nothing and costs next to no time.
 - A hold's id counts as found even if the only row that has it is refused, or is left out by `--only`. A hold on a series that no row has isn't reported.
 - `--only` matches a cell as it is in the inventory, without the `'` that the list may add. Its COLUMN, its VALUE and the cell are blank in the same way as an id.
 - With `--only`, an inventory that has no rows exits with 1, since no row is chosen.

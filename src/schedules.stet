@@ -17,6 +17,8 @@ pub data Entry { series: Name, text: Text, term: Term }
 pub type Schedule {
   pub readonly entries: List<Entry> = [],
   by_series: Map<Name, List<Entry>> = Map(),
+  // What `by_series` has, so that a repeat is found without searching its series.
+  indexed: Set<(Name, Term)> = Set(),
 }
   // A series has each term only once, so a repeated rule is no more work for any record.
   claim every _, group in @by_series {
@@ -24,9 +26,11 @@ pub type Schedule {
       every earlier in group[..at] { earlier.term != entry.term }
     }
   }
-  // The index has each entry under its own series, and nothing else.
-  claim every entry in @entries {
-    @by_series.get(entry.series) is some(group) and group.has(entry)
+  // The index has each entry's term under its own series, and nothing else.
+  claim every entry in @entries { @indexed.has((entry.series, entry.term)) }
+  claim every series: Name, term: Term {
+    @indexed.has((series, term))
+      == (@by_series.get(series) is some(group) and any entry in group { entry.term == term })
   }
   claim every series, group in @by_series {
     group.size > 0 and every entry in group { entry.series == series and @entries.has(entry) }
@@ -35,7 +39,11 @@ pub type Schedule {
 fn Schedule.add(edit self, take entry: Entry) {
   claim @entries == old @entries + [entry]
 
-  @by_series.get_or_insert(entry.series, []).push(entry)
+  // The first entry with a term stands for its repeats, since it's the one that's shown on a tie.
+  if @indexed.add((entry.series, entry.term)) {
+    @by_series.get_or_insert(entry.series, []).push(entry)
+  }
+
   @entries.push(entry)
 }
 

@@ -984,6 +984,19 @@ test "other cells of several lines are accepted" with scenarios {
   })
 }
 
+test "a message writes both of its counts with commas" with scenarios {
+  set_time_limit(120s)
+  rows = "A,,\n".repeat(1200)
+  with_tool(() => {
+    expect run_records("id,trigger,rule\n{rows}").stderr
+      .ends_with("fiscal-cutoff: refused 1,200 of 1,200 records\n")
+    expect run_disposal("id,series,trigger\n{rows}").stderr
+      .ends_with("fiscal-cutoff: refused 1,200 of 1,200 rows\n")
+    expect run_records("id,trigger,rule{",".repeat(1197)}\n{",".repeat(1200)}")
+      == failure(2, "in.csv: line 2 has 1,201 cells, and the header has 1,200")
+  })
+}
+
 fn run_files(files: Files, on: Date, only: Str? = none) -> CommandResult {
   run_disposal(files.inventory_text(), files.schedule_text(), files.holds_text(), "{on}", only)
 }

@@ -120,7 +120,7 @@ fn print_records(fiscal: Calendar, file: cli.File, common_rule: Str?) {
   if refused > 0 {
     fail Stop {
       exit_code: exit_refused,
-      message: "refused {refused} of {all.size.with_noun("record", "records")}",
+      message: "refused {refused.with_commas()} of {all.size.with_noun("record", "records")}",
     }
   }
 }
@@ -159,7 +159,7 @@ fn print_disposal(fiscal: Calendar, file: cli.File, options: DisposalOptions) {
   }
 
   if refused > 0 {
-    problems.push("refused {refused} of {chosen.with_noun("row", "rows")}")
+    problems.push("refused {refused.with_commas()} of {chosen.with_noun("row", "rows")}")
   }
 
   if options.holds is some(holds_file) {

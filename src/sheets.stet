@@ -107,7 +107,9 @@ pub fn Sheet.next_row(edit self) -> Bool {
   if not read_row(edit @reader) { return false }
   if @row().size != @header.size {
     cells = @row().size.with_noun("cell", "cells")
-    fail BadFile { reason: "line {@line()} has {cells}, and the header has {@header.size}" }
+    fail BadFile {
+      reason: "line {@line()} has {cells}, and the header has {@header.size.with_commas()}",
+    }
   }
 
   true

@@ -40,6 +40,7 @@
 - In a rule or around a trigger, only ASCII spaces count as spaces, so a no-break space gets it refused. That goes for `permanent` and for a blank trigger too.
 - A blank line in a CSV file isn't a record, but a row of empty cells is, and is refused.
 - A CSV file with broken quoting or a row of the wrong width is refused whole, and nothing is printed.
+- A file that isn't UTF-8 is refused whole, without naming a line.
 - The test for ditto marks covers the header too, and comes before the test of a row's width. Its line breaks are CR and LF.
 - A CSV file needn't end with a line break, so one that's cut inside its last rule can't be detected.
 - The report and the disposal list are for a spreadsheet, so a cell that could run as a formula starts with `'`. One is also put inside a cell, where a formula could start after a comma, a semicolon, a tab or a line break.

@@ -84,8 +84,11 @@ The cutoff is the close of the same period COUNT fiscal years later. If a transi
   - There's a space or other text just after the first mark or just before the second, as in the line `" ,B2,` followed by `",B3,`.
   - One line ends with a mark and the next starts with one, and further marks on those lines happen to give the joined row the right width.
 - Only a column named `rule` holds rules, so `--rule` applies whatever the other columns say, even one named "Retention Rule".
-- A CSV file needn't end with a line break, so a file that's cut inside its last rule, from "plus 25" to "plus 2", can't be detected.
+- A CSV file needn't end with a line break, so a file that's cut inside its last rule, from "plus 25" to "plus 2", can't be detected. Nor can a holds file that's cut short: one that's cut from `B12` to `B1` holds the wrong id, and any later holds are lost.
+- A schedule's or an inventory's other columns, such as `rule 2` or `status`, never affect a status.
 - The report and the disposal list are for a spreadsheet and guard against formulas, so another program sees the id `-A1` as `'-A1`.
+- A spreadsheet may change an id such as `007` when it opens the list.
+- A trigger before the transition can also get a slightly sooner cutoff than on the old calendar, as one inside a short period can. With the example settings, `fiscal month end plus 7` from 2017-11-23 gives 2024-11-23, and 2024-11-30 without the transition. It's never below the calendar-year minimum.
 
 ## What's checked
 ### Checked as it runs
@@ -124,7 +127,8 @@ In a **disposal list** (src/disposal_rule.stet has the exact rule):
 ### Only tested
 - That the settings are read correctly, that each year ends on the day that they say and is named for it, and that C builds the same years on each run, up to 9999. The check of the 4-4-5 dates is itself only tested. A plain model in src/model.tests checks the dates, the periods and the notes.
 - Splitting a rule into lowercase words, and the list of events.
-- Reading CSV, which files are refused as unusable, and handing the rows on to the report or the list.
+- Reading CSV, which files are refused as unusable, as for ditto marks, and handing the rows on to the report or the list.
+- Which names count as the same, and that repeating a rule costs next to nothing.
 - In a disposal list, which status a row gets if it isn't due, and its reason and matters. Also that a cutoff is shown at all, which rule is shown on a tie or for a permanent series, and which refusals and unmatched holds are reported. A plain model in src/disposal_model.tests checks the whole list, with and without `--only`.
 - Reading the command line, splitting `--only`, passing its rule, trigger, files, date and `--only` on, and refusing two rules for one record.
 - The rest of what's printed: the periods and notes, the wording of reasons, the CSV itself, and the exit codes.

@@ -1,4 +1,5 @@
 # Reviews
+The three bugs below have since been fixed, and the owner has settled the ten questions. README.md and NOTES.md say what holds today.
 
 ## 2027-01-07, at 22818be
 Two bugs were found. The examples use `-c examples/company.json`, and `--on 2027-01-07` for `disposal`.

@@ -1,429 +1,47 @@
-// These tests run the real main, with the real C calendar, on a simulated machine.
+// What the tests in commands/ share. They run the real main, with the real C calendar, on a
+// simulated machine.
+
 import csv
 import server/scenarios { CommandResult, run_command, write_file }
-import ./calendar { PeriodKind }
 import ./disposal_model { Few, Files, Only }
-import ./model
-import ./rules { Rule, Start }
-import ./samples { day, mover, shifted }
+import ./samples { day, shifted }
 
-const company: Str = embed "../examples/company.json"
+pub const company: Str = embed "../examples/company.json"
 
-fn with_tool(scene: fn()) {
-  scenarios.run(main, autostart: false, files: [("company.json", company)], scene)
-}
-
-fn failure(exit_code: u8, message: Str) -> CommandResult {
-  CommandResult { exit_code, stderr: "fiscal-cutoff: {message}\n" }
-}
-
-fn ditto_failure(file: Str, line: Int) -> CommandResult {
-  failure(2, "{file}: line {line}: a pair of quotes looks like ditto marks, which would hide a row")
-}
-
-test "one rule and trigger" with scenarios {
-  stdout = """
-    Cutoff:       2024-06-29
-    Counted from: FY2017 (2016-01-31 to 2017-01-28)
-    Counted to:   FY2024 (2023-06-25 to 2024-06-29)
-    Note:         FY2018 has 53 weeks
-    Note:         TY2018 is a transition year of 147 days
-    Note:         FY2024 has 53 weeks
-    Note:         counted to a later close to make up for the transition
-
-    """
-  with_tool(() => {
-    expect run_command("-c company.json date 'fiscal year end plus seven' 2016-12-01")
-      == CommandResult { stdout }
-  })
-}
-
-test "a short year isn't the year after a trigger" with scenarios {
-  rule = "close of the fiscal year after termination plus three"
-  stdout = """
-    Cutoff:       2022-06-25
-    Counted from: FY2019 (2018-07-01 to 2019-06-29)
-    Counted to:   FY2022 (2021-06-27 to 2022-06-25)
-    Note:         FY2018 has 53 weeks
-    Note:         TY2018 is a transition year of 147 days
-    Note:         passed over TY2018 because it is short
-
-    """
-  with_tool(() => {
-    expect run_command("-c company.json date '{rule}' 2018-02-03") == CommandResult { stdout }
-  })
-}
-
-test "a short quarter isn't the quarter after a trigger" with scenarios {
-  rule = "close of the fiscal quarter after termination plus three"
-  stdout = """
-    Cutoff:       2021-09-25
-    Counted from: FY2019 Q1 (2018-07-01 to 2018-09-29)
-    Counted to:   FY2022 Q1 (2021-06-27 to 2021-09-25)
-    Note:         TY2018 is a transition year of 147 days
-    Note:         passed over TY2018 Q2 because it is short
-
-    """
-  with_tool(() => {
-    expect run_command("-c company.json date '{rule}' 2018-05-05") == CommandResult { stdout }
-  })
-}
-
-test "a short month isn't the month after a trigger" with scenarios {
-  rule = "close of the fiscal month after payment plus 0"
-  stdout = """
-    Cutoff:       2018-06-23
-    Counted from: FY2019 M1 (2018-05-27 to 2018-06-23)
-    Counted to:   FY2019 M1 (2018-05-27 to 2018-06-23)
-    Note:         TY2018 is a transition year of 112 days
-    Note:         passed over TY2018 M4 because it is short
-
-    """
-  with_tool(() => {
-    write_file("may.json", company.replace("147", "112").replace("june", "may"))
-    expect run_command("-c may.json date '{rule}' 2018-04-15") == CommandResult { stdout }
-  })
-}
-
-test "the date that's printed is the anniversary, if the close is too early" with scenarios {
-  stdout = """
-    Cutoff:       2021-06-27
-    Counted from: FY2020 (2019-06-30 to 2020-06-27)
-    Counted to:   FY2021 (2020-06-28 to 2021-06-26)
-    Note:         kept 1 day past the fiscal close to make full calendar years
-
-    """
-  with_tool(() => {
-    expect run_command("-c company.json date 'fiscal year end plus 1' 2020-06-27")
-      == CommandResult { stdout }
-  })
-}
-
-test "a rule or a trigger that's refused" with scenarios {
-  with_tool(() => {
-    expect run_command("-c company.json date 'fiscal year end plus 7 moons' 2016-12-01")
-      == failure(1, `the rule has "moons" where it needs a unit (only years are known)`)
-    expect run_command("-c company.json date 'fiscal year end plus 7' 1999-12-01")
-      == failure(1, "the trigger is outside the fiscal calendar")
-    expect run_command("-c company.json date 'fiscal year end plus 7' 2019-02-29")
-      == failure(2, "TRIGGER must be a date, such as 2026-01-02 (see --help)")
-  })
-}
-
-fn with_settings_changed(from: Str, to: Str) -> CommandResult {
-  write_file("changed.json", company.replace(from, to))
-  run_command("-c changed.json date 'fiscal year end plus 7' 2016-12-01")
-}
-
-test "settings that can't be used" with scenarios {
-  with_tool(() => {
-    expect run_command("-c none.json date 'fiscal year end plus 7' 2016-12-01")
-      == failure(2, "none.json: no such file or folder")
-    expect with_settings_changed("147", "140") == failure(
-      2,
-      "changed.json: the transition's last day has to be a year end under new_year_end",
-    )
-    expect with_settings_changed("147", "511")
-      == failure(2, `changed.json: "transition.days": must be 1 to 363`)
-    expect with_settings_changed("transition", "transitoin")
-      == failure(2, "changed.json: line 4: transitoin isn't allowed here. Did you mean transition?")
-  })
-}
-
-const header = "id,trigger,rule,cutoff,counted_from,counted_to,notes,refused\n"
-
-fn run_records(contents: Str, options: Str = "") -> CommandResult {
-  write_file("in.csv", contents)
-  run_command("-c company.json records in.csv {options}")
-}
-
-test "a refused record keeps its row, and the others are still placed" with scenarios {
-  input = """
-    id,trigger,rule
-    A,2020-05-01,fiscal year end plus 2 moons
-    B,2019-03-15,fiscal quarter end plus 1
-    C,03/15/2019,fiscal year end plus 1
-    D,1999-01-01,fiscal year end plus 1
-    E,2019-03-15,
-    """
-  stdout = header + """
-    A,2020-05-01,fiscal year end plus 2 moons,,,,,"the rule has ""moons"" where it needs a unit (only years are known)"
-    B,2019-03-15,fiscal quarter end plus 1,2020-03-28,FY2019 Q3 (2018-12-30 to 2019-03-30),FY2020 Q3 (2019-12-29 to 2020-03-28),,
-    C,03/15/2019,fiscal year end plus 1,,,,,the trigger isn't a date written as YYYY-MM-DD
-    D,1999-01-01,fiscal year end plus 1,,,,,the trigger is outside the fiscal calendar
-    E,2019-03-15,,,,,,"the rule ends where it needs ""fiscal"", ""close of"" or ""end of"\""
-
-    """
-  stderr = """
-    fiscal-cutoff: in.csv: line 2: the rule has "moons" where it needs a unit (only years are known)
-    fiscal-cutoff: in.csv: line 4: the trigger isn't a date written as YYYY-MM-DD
-    fiscal-cutoff: in.csv: line 5: the trigger is outside the fiscal calendar
-    fiscal-cutoff: in.csv: line 6: the rule ends where it needs "fiscal", "close of" or "end of"
-    fiscal-cutoff: refused 4 of 5 records
-
-    """
-  with_tool(() => {
-    expect run_records(input) == CommandResult { exit_code: 1, stdout, stderr }
-  })
-}
-
-test "records around the transition pass over only a short period that comes next" with scenarios {
-  input = """
-    id,trigger,rule
-    A,2017-01-28,close of the fiscal year after termination plus three
-    B,2017-01-29,close of the fiscal year after termination plus three
-    C,2018-02-04,close of the fiscal year after termination plus three
-    D,2018-02-03,close of the fiscal quarter after termination plus three
-    E,2018-05-06,close of the fiscal quarter after termination plus three
-    F,2018-06-02,close of the fiscal month after termination plus three
-    G,2018-05-06,close of the fiscal quarter of termination plus three
-    """
-  stdout = header + """
-    A,2017-01-28,close of the fiscal year after termination plus three,2021-06-26,FY2018 (2017-01-29 to 2018-02-03),FY2021 (2020-06-28 to 2021-06-26),"FY2018 has 53 weeks; TY2018 is a transition year of 147 days; counted to a later close to make up for the transition",""
-    B,2017-01-29,close of the fiscal year after termination plus three,2022-06-25,FY2019 (2018-07-01 to 2019-06-29),FY2022 (2021-06-27 to 2022-06-25),"FY2018 has 53 weeks; TY2018 is a transition year of 147 days; passed over TY2018 because it is short",""
-    C,2018-02-04,close of the fiscal year after termination plus three,2022-06-25,FY2019 (2018-07-01 to 2019-06-29),FY2022 (2021-06-27 to 2022-06-25),TY2018 is a transition year of 147 days,
-    D,2018-02-03,close of the fiscal quarter after termination plus three,2021-06-26,TY2018 Q1 (2018-02-04 to 2018-05-05),FY2021 Q4 (2021-03-28 to 2021-06-26),"FY2018 has 53 weeks; TY2018 is a transition year of 147 days; counted to a later close to make up for the transition",""
-    E,2018-05-06,close of the fiscal quarter after termination plus three,2021-09-25,FY2019 Q1 (2018-07-01 to 2018-09-29),FY2022 Q1 (2021-06-27 to 2021-09-25),TY2018 is a transition year of 147 days,
-    F,2018-06-02,close of the fiscal month after termination plus three,2021-06-26,TY2018 M5 (2018-06-03 to 2018-06-30),FY2021 M12 (2021-05-23 to 2021-06-26),"TY2018 is a transition year of 147 days; counted to a later close to make up for the transition",""
-    G,2018-05-06,close of the fiscal quarter of termination plus three,2021-06-26,TY2018 Q2 (2018-05-06 to 2018-06-30),FY2021 Q4 (2021-03-28 to 2021-06-26),"TY2018 is a transition year of 147 days; counted to a later close to make up for the transition",""
-
-    """
-  with_tool(() => { expect run_records(input) == CommandResult { stdout } })
-}
-
-test "a spreadsheet's export, with one rule for all of it" with scenarios {
-  input = "\u{feff}Owner, Trigger ,ID,,\r\n\"Lee, Ann\", 2018-03-01,X-1,,\r\n\r\n"
-
-  // The CSV writer quotes the rest of a row after a cell that starts with a space.
-  stdout = header
-    + `X-1," 2018-03-01","fiscal year end plus 0","2018-06-30",`
-    + `"TY2018 (2018-02-04 to 2018-06-30)","TY2018 (2018-02-04 to 2018-06-30)",`
-    + `"TY2018 is a transition year of 147 days",""`
-    + "\n"
-  with_tool(() => {
-    expect run_records(input, "--rule 'fiscal year end plus 0'") == CommandResult { stdout }
-    expect run_records(input, "--rule 'fiscal year end'")
-      == failure(1, `the rule ends where it needs "plus" and a number of years`)
-    expect run_records("id,trigger,rule\n") == CommandResult { stdout: header }
-  })
-}
-
-test "a record is placed from its trigger, and not from another date beside it" with scenarios {
-  input = "id,created,trigger,rule\nHR-1,2009-04-06,2019-03-15,fiscal year end plus seven\n"
-  stdout = header
-    + "HR-1,2019-03-15,fiscal year end plus seven,2026-06-27,FY2019 (2018-07-01 to 2019-06-29),"
-    + "FY2026 (2025-06-29 to 2026-06-27),FY2024 has 53 weeks,\n"
-  with_tool(() => { expect run_records(input) == CommandResult { stdout } })
-}
-
-test "a file that can't be used prints no cutoffs" with scenarios {
-  good = "id,trigger,rule\nA,2019-03-15,fiscal year end plus 1\n"
-  with_tool(() => {
-    expect run_records("") == failure(2, "in.csv: it has no header row")
-    expect run_records("id,date,rule") == failure(2, "in.csv: no column is named trigger")
-    expect run_records("id,trigger,rule,Rule") == failure(2, "in.csv: two columns are named rule")
-    expect run_records("id,trigger")
-      == failure(2, "in.csv: no column is named rule, and there's no --rule")
-    expect run_records(good, "--rule 'fiscal year end plus 7'")
-      == failure(2, "in.csv: it has a rule column, so --rule can't be used")
-    expect run_records(good + "B,2019-03-15,fiscal year end plus 1,000\n")
-      == failure(2, "in.csv: line 3 has 4 cells, and the header has 3")
-    expect run_records(good + "\"B,2019-03-15,x\nC,2019-03-15,x\n")
-      == failure(2, "in.csv: a quote isn't closed, on line 3")
-  })
-}
-
-test "--rule can't override a rule column whose name has a character that doesn't show"
-    with scenarios {
-  // A no-break space comes from pasted text, a byte-order mark from joining two exports, and a
-  // control character from a barcode scanner.
-  name = each("rule\u{a0}", "\u{feff}rule", "rule\u{1f}")
-  input = "id,trigger,{name}\nA,2019-03-15,fiscal year end plus 30\n"
-  with_tool(() => {
-    expect run_records(input, "--rule 'fiscal year end plus 1'")
-      == failure(2, "in.csv: it has a rule column, so --rule can't be used")
-  })
-}
-
-test "--rule applies whatever a column with another name says" with scenarios {
-  input = "id,trigger,Retention Rule\nA,2019-03-15,fiscal year end plus 30\n"
-  with_tool(() => {
-    outcome = run_records(input, "--rule 'fiscal year end plus 1'")
-    expect outcome.exit_code == 0
-    expect outcome.stdout.starts_with(header + "A,2019-03-15,fiscal year end plus 1,2020-06-27,")
-  })
-}
-
-test "a second --rule is refused, in either order and even if it's the same" with scenarios {
-  (first, second) = (each(30, 1), each(1, 30))
-  option = each("--rule ", "--rule=")
-  options = "--rule 'fiscal year end plus {first}' {option}'fiscal year end plus {second}'"
-  with_tool(() => {
-    expect run_records("id,trigger\nA,2019-03-15\n", options)
-      == failure(2, "--rule was given twice (see --help)")
-  })
-}
-
-test "date refuses a second rule or a second calendar" with scenarios {
-  rule = "'fiscal year end plus 30'"
-  with_tool(() => {
-    expect run_command("-c company.json date {rule} 'fiscal year end plus 1' 2019-03-15")
-      == failure(2, "too many arguments for RULE TRIGGER: expected 2 (see --help)")
-    expect run_command("-c other.json --calendar company.json date {rule} 2019-03-15")
-      == failure(2, "--calendar was given twice (see --help)")
-  })
-}
-
-test "a cell can't run as a spreadsheet's formula" with scenarios {
-  with_tool(() => {
-    report = run_records("id,trigger,rule\n=1+1,2019-03-15,fiscal year end plus 1").stdout
-    expect report.starts_with(header + `"'=1+1","2019-03-15",`)
-  })
-}
-
-// A trigger's days after 2014-01-01. These fall before, in and after the example's transition.
-type TriggerOffset = Int where 0 <= it <= 2200
-type FewYears = Int where 0 <= it <= 5
-type Flaw = no_flaw | bad_rule(Text) | bad_trigger(Text) | too_early | too_late
-
-data Entry {
-  id: Text,
-  offset: TriggerOffset,
-  period: PeriodKind,
-  start: Start,
-  years: FewYears,
-  flaw: Flaw,
-}
-
-type Entries = List<Entry> where it.size <= 12
-
-fn Entry.date(self) -> Date { shifted(day("2014-01-01"), @offset) }
-
-fn wording(rule: Rule) -> Text {
-  link = if rule.start is :next_period { "after" } else { "of" }
-  "close of the fiscal {rule.period.name} {link} payment plus {rule.years}"
-}
-
-// Its id, trigger and rule.
-fn Entry.cells(self) -> List<Text> {
-  rule = wording(Rule { period: @period, start: @start, years: @years })
-  match @flaw {
-    :no_flaw => [@id, "{@date()}", rule]
-    :bad_rule(text) => [@id, "{@date()}", "{rule} moons{text}"]
-    :bad_trigger(text) => [@id, "{text}?", rule]
-    :too_early => [@id, "2000-01-29", rule]
-    :too_late => [@id, "9999-01-01", "fiscal {@period.name} end plus {@years + 1}"]
-  }
-}
-
-// Its cutoff, periods and notes, by the plain model.
-fn Entry.modeled(self) -> List<Text> {
-  if @flaw is not :no_flaw { return ["", "", "", ""] }
-
-  rule = Rule { period: @period, start: @start, years: @years }
-  answer = model.answer(model.closes(mover, @period, 30), rule, @date())
-  ["{answer.date}", answer.from, answer.to, answer.notes.join("; ")]
-}
-
-fn quoted_line(cells: [Text]) -> Text {
-  cells.map(cell => "\"" + cell.replace("\"", "\"\"") + "\"").join(",")
-}
-
-fn check_report(entries: [Entry], line_ending: Str) {
-  lines = ["id,trigger,rule"] + entries.map(entry => quoted_line(entry.cells()))
-  outcome = run_records(lines.join(line_ending))
-  if entries.find_where(entry => samples.has_ditto_shape(entry.id)) is some(at) {
-    expect outcome == ditto_failure("in.csv", lines[..=at].sum(line => line.count("\n") + 1) + 1)
-    return
-  }
-
-  rows = csv.rows(outcome.stdout, ',')
-  expect rows.size == entries.size + 1
-  for at, entry in entries {
-    row = rows[at + 1]
-    expect row.size == 8
-    expect row[..3].map(cell => csv.unescape_formula(cell)) == entry.cells()
-    expect row[3..7] == entry.modeled()
-    expect row[7].is_empty() == (entry.flaw is :no_flaw)
-  }
-
-  // Each refusal has one line on standard error, and their total has one more.
-  refused = entries.count(entry => entry.flaw is not :no_flaw)
-  expect outcome.exit_code == if refused == 0 { 0 } else { 1 }
-  expect outcome.stderr.lines().size == if refused == 0 { 0 } else { refused + 1 }
-}
-
-test "each record keeps its own row, with the model's cutoff or a reason" (
-  entries: Entries,
-  is_crlf: Bool,
-) with scenarios {
-  with_tool(() => check_report(entries, if is_crlf { "\r\n" } else { "\n" }))
-}
-
-// A trigger on a close is the likeliest to be kept past the close that it's counted to.
-test "date prints the model's answer, on and off a close" (
-  offset: TriggerOffset,
-  period: PeriodKind,
-  start: Start,
-  years: FewYears,
-) with scenarios {
-  rule = Rule { period, start, years }
-  closes = model.closes(mover, period, 30)
-  date = shifted(day("2014-01-01"), offset)
-  close = closes.first_where(close => close.date >= date) else panic("the model has enough years")
-  with_tool(
-    () => for trigger in [date, close.date] {
-      answer = model.answer(closes, rule, trigger)
-      stdout =
-        "Cutoff:       {answer.date}\nCounted from: {answer.from}\nCounted to:   {answer.to}\n"
-          + answer.notes.map(note => "Note:         {note}\n").join("")
-      expect run_command("-c company.json date '{wording(rule)}' {trigger}")
-        == CommandResult { stdout }
-    }
-  )
-}
-
-test "records with awkward or repeated ids keep their rows" with scenarios {
-  id = each(
-    "",
-    " ",
-    "id",
-    "#1",
-    "a,b",
-    "\"",
-    "a\nb",
-    "a\r\n\r\nb",
-    "\r",
-    "\r\n,",
-    "=1",
-    "'=1",
-    "\u{feff}",
-    "\u{0}",
-  )
-  entry = Entry { id, offset: 0, period: :year, start: :own_period, years: 1, flaw: :no_flaw }
-  with_tool(() => check_report([entry, entry, Entry { ..entry, flaw: :bad_rule(id) }, entry], "\n"))
-}
-
-test "a row of empty cells is a refused record, and a blank line isn't a record" with scenarios {
-  with_tool(() => {
-    outcome = run_records("id,trigger,rule\n\n,,\n\n")
-    expect outcome.exit_code == 1
-    expect csv.rows(outcome.stdout, ',').map(row => row[7].is_empty()) == [false, false]
-    expect outcome.stderr.starts_with("fiscal-cutoff: in.csv: line 3: ")
-    expect outcome.stderr.ends_with("refused 1 of 1 record\n")
-  })
-}
-
-const usual_schedule = """
+pub const usual_schedule = """
   series,title,rule
   AP-100,Invoices,fiscal year end plus seven years
   HR-200,Personnel files,close of the fiscal quarter after termination plus three
   GOV-1,Board minutes,Permanent
   """
 
-const one_invoice = "id,series,trigger\nINV-1042,AP-100,2019-03-15\n"
+pub const header = "id,trigger,rule,cutoff,counted_from,counted_to,notes,refused\n"
 
-fn run_disposal(
+pub const list_header =
+  "id,series,trigger,status,holds,rule,cutoff,counted_from,counted_to,notes,refused\n"
+
+pub const department_header =
+  "id,series,trigger,owner,status,holds,rule,cutoff,counted_from,counted_to,notes,refused\n"
+
+// A row's cells from `rule` on, for this rule and a trigger of 2010-01-01, bare and in quotes.
+pub const seven_years = "fiscal year end plus 7,2017-01-28,FY2010 (2009-02-01 to 2010-01-30),"
+  + "FY2017 (2016-01-31 to 2017-01-28),FY2013 has 53 weeks,"
+
+pub const seven_years_quoted = quoted_line(seven_years.split(',').map(cell => "{cell}"))
+
+// A trigger's days after 2014-01-01. These fall before, in and after the example's transition.
+pub type TriggerOffset = Int where 0 <= it <= 2200
+
+pub fn with_tool(scene: fn()) {
+  scenarios.run(main, autostart: false, files: [("company.json", company)], scene)
+}
+
+pub fn run_records(contents: Str, options: Str = "") -> CommandResult {
+  write_file("in.csv", contents)
+  run_command("-c company.json records in.csv {options}")
+}
+
+pub fn run_disposal(
   inventory: Str,
   schedule: Str = usual_schedule,
   hold_list: Str? = none,
@@ -441,6 +59,32 @@ fn run_disposal(
   if only is some(filter) { command.add(" --only '{filter}'") }
   run_command(command)
 }
+
+pub fn failure(exit_code: u8, message: Str) -> CommandResult {
+  CommandResult { exit_code, stderr: "fiscal-cutoff: {message}\n" }
+}
+
+pub fn ditto_failure(file: Str, line: Int) -> CommandResult {
+  failure(2, "{file}: line {line}: a pair of quotes looks like ditto marks, which would hide a row")
+}
+
+pub fn quoted_line(cells: [Text]) -> Text {
+  cells.map(cell => "\"" + cell.replace("\"", "\"\"") + "\"").join(",")
+}
+
+test "--rule can't override a rule column whose name has a character that doesn't show"
+    with scenarios {
+  // A no-break space comes from pasted text, a byte-order mark from joining two exports, and a
+  // control character from a barcode scanner.
+  name = each("rule\u{a0}", "\u{feff}rule", "rule\u{1f}")
+  input = "id,trigger,{name}\nA,2019-03-15,fiscal year end plus 30\n"
+  with_tool(() => {
+    expect run_records(input, "--rule 'fiscal year end plus 1'")
+      == failure(2, "in.csv: it has a rule column, so --rule can't be used")
+  })
+}
+
+const one_invoice = "id,series,trigger\nINV-1042,AP-100,2019-03-15\n"
 
 test "a disposal list keeps the inventory's own columns" with scenarios {
   inventory = """
@@ -708,9 +352,6 @@ const department_schedule = """
 
 const department_holds = "matter,id,series\nTax audit,INV-1043,\nWage claim,HR-77,\n"
 
-const department_header =
-  "id,series,trigger,owner,status,holds,rule,cutoff,counted_from,counted_to,notes,refused\n"
-
 const minutes_list = department_header + "MIN-1987,GOV-1,1987-05-04,,permanent,,permanent,,,,,\n"
 
 fn run_only(
@@ -837,15 +478,6 @@ test "another department's row still blocks a chosen row with its id" with scena
       == CommandResult { stdout }
   })
 }
-
-const list_header =
-  "id,series,trigger,status,holds,rule,cutoff,counted_from,counted_to,notes,refused\n"
-
-// A row's cells from `rule` on, for this rule and a trigger of 2010-01-01, bare and in quotes.
-const seven_years = "fiscal year end plus 7,2017-01-28,FY2010 (2009-02-01 to 2010-01-30),"
-  + "FY2017 (2016-01-31 to 2017-01-28),FY2013 has 53 weeks,"
-
-const seven_years_quoted = quoted_line(seven_years.split(',').map(cell => "{cell}"))
 
 test "another kind of space or hyphen hides no hold or rule" with scenarios {
   inventory = """

@@ -5,26 +5,25 @@ import server/scenarios { CommandResult, run_command, write_file }
 
 pub const company: Str = embed "../examples/company.json"
 
-pub const usual_schedule = """
+const usual_schedule = """
   series,title,rule
   AP-100,Invoices,fiscal year end plus seven years
   HR-200,Personnel files,close of the fiscal quarter after termination plus three
   GOV-1,Board minutes,Permanent
   """
 
-pub const header = "id,trigger,rule,cutoff,counted_from,counted_to,notes,refused\n"
+pub const report_header = "id,trigger,rule,cutoff,counted_from,counted_to,notes,refused\n"
 
-pub const list_header =
-  "id,series,trigger,status,holds,rule,cutoff,counted_from,counted_to,notes,refused\n"
-
-pub const department_header =
-  "id,series,trigger,owner,status,holds,rule,cutoff,counted_from,counted_to,notes,refused\n"
+// The first line of the disposal list, for an inventory with these columns.
+pub fn list_header(own: Str = "id,series,trigger") -> Text {
+  "{own},status,holds,rule,cutoff,counted_from,counted_to,notes,refused\n"
+}
 
 // A row's cells from `rule` on, for this rule and a trigger of 2010-01-01, bare and in quotes.
 pub const seven_years = "fiscal year end plus 7,2017-01-28,FY2010 (2009-02-01 to 2010-01-30),"
   + "FY2017 (2016-01-31 to 2017-01-28),FY2013 has 53 weeks,"
 
-pub const seven_years_quoted = quoted_line(seven_years.split(',').map(cell => "{cell}"))
+pub const seven_years_quoted = quoted(seven_years)
 
 // A trigger's days after 2014-01-01. These fall before, in and after the example's transition.
 pub type TriggerOffset = Int where 0 <= it <= 2200
@@ -68,3 +67,6 @@ pub fn ditto_failure(file: Str, line: Int) -> CommandResult {
 pub fn quoted_line(cells: [Text]) -> Text {
   cells.map(cell => "\"" + cell.replace("\"", "\"\"") + "\"").join(",")
 }
+
+// The same line with each cell in quotes, as the program prints a row that has an awkward cell.
+pub fn quoted(line: Str) -> Text { quoted_line(line.split(',').map(cell => "{cell}")) }

@@ -1,7 +1,7 @@
 // The `disposal` command: its list, then what it reports, and then what stops it.
 
 import server/scenarios { CommandResult, run_command }
-import ../main { failure, run_disposal, with_tool }
+import ../main { failure, list_header, quoted, run_disposal, with_tool }
 
 const one_invoice = "id,series,trigger\nINV-1042,AP-100,2019-03-15\n"
 
@@ -19,8 +19,7 @@ test "a disposal list keeps the inventory's own columns" with scenarios {
     matter,id,series
     Tax audit 2026,INV-1043,
     """
-  stdout = """
-    box,id,series,trigger,owner,status,holds,rule,cutoff,counted_from,counted_to,notes,refused
+  stdout = list_header("box,id,series,trigger,owner") + """
     B1,INV-1042,AP-100,2019-03-15,Payables,due,,fiscal year end plus seven years,2026-06-27,FY2019 (2018-07-01 to 2019-06-29),FY2026 (2025-06-29 to 2026-06-27),FY2024 has 53 weeks,
     B2,INV-2210,AP-100,2020-03-15,Payables,keep,,fiscal year end plus seven years,2027-06-26,FY2020 (2019-06-30 to 2020-06-27),FY2027 (2026-06-28 to 2027-06-26),FY2024 has 53 weeks,
     B3,HR-77,HR-200,2017-09-12,Personnel,due,,close of the fiscal quarter after termination plus three,2021-03-27,FY2018 Q4 (2017-10-29 to 2018-02-03),FY2021 Q3 (2020-12-27 to 2021-03-27),"FY2018 has 53 weeks; TY2018 is a transition year of 147 days; counted to a later close to make up for the transition",""
@@ -45,8 +44,7 @@ test "a row is due only once its cutoff has passed" with scenarios {
     series,rule
     LOG,fiscal year end plus 1
     """
-  stdout = """
-    id,series,trigger,status,holds,rule,cutoff,counted_from,counted_to,notes,refused
+  stdout = list_header() + """
     A,LOG,2020-06-26,due,,fiscal year end plus 1,2021-06-26,FY2020 (2019-06-30 to 2020-06-27),FY2021 (2020-06-28 to 2021-06-26),,
     B,LOG,2020-06-27,keep,,fiscal year end plus 1,2021-06-27,FY2020 (2019-06-30 to 2020-06-27),FY2021 (2020-06-28 to 2021-06-26),kept 1 day past the fiscal close to make full calendar years,
     C,LOG,2020-06-28,keep,,fiscal year end plus 1,2022-06-25,FY2021 (2020-06-28 to 2021-06-26),FY2022 (2021-06-27 to 2022-06-25),,
@@ -73,8 +71,7 @@ test "all of a series' rules bind" with scenarios {
     pay,close of the fiscal quarter after payment plus 3
     DEED,permanent
     """
-  stdout = """
-    id,series,trigger,status,holds,rule,cutoff,counted_from,counted_to,notes,refused
+  stdout = list_header() + """
     Q1,PAY,2020-08-03,due,,fiscal year end plus 3,2024-06-29,FY2021 (2020-06-28 to 2021-06-26),FY2024 (2023-06-25 to 2024-06-29),FY2024 has 53 weeks,
     Q3,PAY,2021-02-01,due,,fiscal year end plus 3,2024-06-29,FY2021 (2020-06-28 to 2021-06-26),FY2024 (2023-06-25 to 2024-06-29),FY2024 has 53 weeks,
     Q4,PAY,2021-05-03,keep,,close of the fiscal quarter after payment plus 3,2024-09-28,FY2022 Q1 (2021-06-27 to 2021-09-25),FY2025 Q1 (2024-06-30 to 2024-09-28),FY2024 has 53 weeks,
@@ -106,8 +103,7 @@ test "holds cover ids and series, and block the rows that share an id" with scen
     Wage claim,BOX-4,
     Tax audit,BOX\u{200b}-5,
     """
-  stdout = """
-    id,series,trigger,status,holds,rule,cutoff,counted_from,counted_to,notes,refused
+  stdout = list_header() + """
     BOX-1,AP-100,2019-03-15,blocked,,fiscal year end plus seven years,2026-06-27,FY2019 (2018-07-01 to 2019-06-29),FY2026 (2025-06-29 to 2026-06-27),FY2024 has 53 weeks,
     box-1,HR-200,2020-01-15,held,Wage claim,close of the fiscal quarter after termination plus three,2023-06-24,FY2020 Q4 (2020-03-29 to 2020-06-27),FY2023 Q4 (2023-03-26 to 2023-06-24),,
     BOX-2,AP-100,2019-03-15,blocked,,fiscal year end plus seven years,2026-06-27,FY2019 (2018-07-01 to 2019-06-29),FY2026 (2025-06-29 to 2026-06-27),FY2024 has 53 weeks,
@@ -125,8 +121,9 @@ test "holds cover ids and series, and block the rows that share an id" with scen
 
 test "no cell of a disposal list can run as a formula" with scenarios {
   inventory = "\u{feff}=a,id,series,trigger\r\n=b,1,HR-200,\r\n"
+  header = quoted(list_header("'=a,id,series,trigger").trim())
   stdout = """
-    "'=a","id","series","trigger","status","holds","rule","cutoff","counted_from","counted_to","notes","refused"
+    {header}
     "'=b","1","HR-200","","held","'=c","","","","","",""
 
     """
@@ -157,8 +154,7 @@ test "a refused row is listed and reported, and blocks its id" with scenarios {
     matter,id,series
     Tax audit,R3,
     """
-  stdout = """
-    id,series,trigger,status,holds,rule,cutoff,counted_from,counted_to,notes,refused
+  stdout = list_header() + """
     ,AP,2019-03-15,refused,,,,,,,the id is blank
     R2,ZZ,soon,refused,,,,,,,the series isn't in the schedule
     R3,TAX,2019-03-15,refused,Tax audit,,,,,,"the rule has ""months"" where it needs a unit (only years are known)"
@@ -190,8 +186,7 @@ test "a hold on an id that no row has is reported" with scenarios {
     matter,id,series
     Tax audit,INV-1O42,
     """
-  stdout = """
-    id,series,trigger,status,holds,rule,cutoff,counted_from,counted_to,notes,refused
+  stdout = list_header() + """
     INV-1042,AP-100,2019-03-15,due,,fiscal year end plus seven years,2026-06-27,FY2019 (2018-07-01 to 2019-06-29),FY2026 (2025-06-29 to 2026-06-27),FY2024 has 53 weeks,
 
     """

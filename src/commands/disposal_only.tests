@@ -1,7 +1,7 @@
 // `disposal --only`: the rows that it lists, then what it reports, and then what stops it.
 
 import server/scenarios { CommandResult }
-import ../main { department_header, failure, run_disposal, with_tool }
+import ../main { failure, list_header, run_disposal, with_tool }
 
 const departments = """
   id,series,trigger,owner
@@ -14,28 +14,22 @@ const departments = """
   MIN-1987,GOV-1,1987-05-04,
   """
 
-const department_schedule = """
-  series,rule
-  AP-100,fiscal year end plus seven years
-  HR-200,close of the fiscal quarter after termination plus three
-  GOV-1,permanent
-  """
-
 const department_holds = "matter,id,series\nTax audit,INV-1043,\nWage claim,HR-77,\n"
 
-const minutes_list = department_header + "MIN-1987,GOV-1,1987-05-04,,permanent,,permanent,,,,,\n"
+const department_header = list_header("id,series,trigger,owner")
+
+const minutes_list = department_header + "MIN-1987,GOV-1,1987-05-04,,permanent,,Permanent,,,,,\n"
 
 fn run_only(
   only: Str,
   inventory: Str = departments,
   hold_list: Str? = department_holds,
 ) -> CommandResult {
-  run_disposal(inventory, department_schedule, hold_list, only: only)
+  run_disposal(inventory, hold_list: hold_list, only: only)
 }
 
 test "--only leaves out other departments' rows, refusals and holds" with scenarios {
-  stdout = """
-    id,series,trigger,owner,status,holds,rule,cutoff,counted_from,counted_to,notes,refused
+  stdout = department_header + """
     INV-1042,AP-100,2019-03-15,Payables,due,,fiscal year end plus seven years,2026-06-27,FY2019 (2018-07-01 to 2019-06-29),FY2026 (2025-06-29 to 2026-06-27),FY2024 has 53 weeks,
     INV-2210,AP-100,2020-03-15," payables","keep","","fiscal year end plus seven years","2027-06-26","FY2020 (2019-06-30 to 2020-06-27)","FY2027 (2026-06-28 to 2027-06-26)","FY2024 has 53 weeks",""
     INV-1043,AP-100,2019-03-18,PAYABLES,held,Tax audit,fiscal year end plus seven years,2026-06-27,FY2019 (2018-07-01 to 2019-06-29),FY2026 (2025-06-29 to 2026-06-27),FY2024 has 53 weeks,
@@ -59,8 +53,7 @@ test "--only is split at its first =" with scenarios {
     B,AP-100,2019-03-15,bay
     C,HR-200,,bay=4
     """
-  stdout = """
-    id,series,trigger,site,status,holds,rule,cutoff,counted_from,counted_to,notes,refused
+  stdout = list_header("id,series,trigger,site") + """
     A,AP-100,2019-03-15,"bay=4","due","","fiscal year end plus seven years","2026-06-27","FY2019 (2018-07-01 to 2019-06-29)","FY2026 (2025-06-29 to 2026-06-27)","FY2024 has 53 weeks",""
     C,HR-200,,"bay=4","waiting","","","","","","",""
 
@@ -92,8 +85,7 @@ test "another department's row still blocks a chosen row with its id" with scena
 }
 
 test "a chosen row that's refused has its line in the inventory" with scenarios {
-  stdout = """
-    id,series,trigger,owner,status,holds,rule,cutoff,counted_from,counted_to,notes,refused
+  stdout = department_header + """
     HR-77,HR-200,2020-01-15,Personnel,held,Wage claim,close of the fiscal quarter after termination plus three,2023-06-24,FY2020 Q4 (2020-03-29 to 2020-06-27),FY2023 Q4 (2023-03-26 to 2023-06-24),,
     HR-78,HR-200,soon,Personnel,refused,,,,,,,the trigger isn't a date written as YYYY-MM-DD
 

@@ -34,7 +34,7 @@ test "other cells of several lines are accepted" with scenarios {
     AP,"",Fiscal Year End plus 7
     AP,,fiscal year end plus 7
     """
-  stdout = list_header + """
+  stdout = list_header() + """
     B1,AP,2010-01-01,due,,{seven_years}
     B2,HR,2010-01-01,due,,{seven_years}
 

@@ -2,8 +2,7 @@
 
 import server/scenarios { CommandResult }
 import ../main {
-  department_header, failure, list_header, run_disposal, run_records, seven_years,
-  seven_years_quoted, with_tool,
+  failure, list_header, run_disposal, run_records, seven_years, seven_years_quoted, with_tool,
 }
 
 test "--rule can't override a rule column whose name has a character that doesn't show"
@@ -35,7 +34,7 @@ test "another kind of space or hyphen hides no hold or rule" with scenarios {
     AP-1,fiscal year end plus 7
     AP\u{2011}1,permanent
     """
-  stdout = list_header + """
+  stdout = list_header() + """
     Box 12,AP,2010-01-01,held,Suit,{seven_years}
     Box  12,AP,2010-01-01,held,Suit,{seven_years}
     "Box\u{a0}12","AP","2010-01-01","held","Suit",{seven_years_quoted}
@@ -67,7 +66,7 @@ test "a control character hides no hold or rule, and doesn't fill an id" with sc
     GOV,fiscal year end plus 7
     GOV\u{1f},permanent
     """
-  stdout = list_header + """
+  stdout = list_header() + """
     B1,AP,2010-01-01,held,Suit,{seven_years}
     "B1\u{1d}","AP","2010-01-01","held","Suit",{seven_years_quoted}
     B\u{7f}1,AP,2010-01-01,held,Suit,{seven_years}
@@ -102,7 +101,7 @@ test "Turkish capitals hide no hold, rule or chosen row" with scenarios {
     idari,fiscal year end plus 7
     İDARİ,permanent
     """
-  stdout = department_header + """
+  stdout = list_header("id,series,trigger,owner") + """
     SATIŞ-1,AP,2010-01-01,SATIŞ,held,Suit,{seven_years}
     Satış-1,AP,2010-01-01,Satış,held,Suit,{seven_years}
     B2,idari,2010-01-01,Satış,permanent,,permanent,,,,,

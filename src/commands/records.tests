@@ -2,7 +2,7 @@
 
 import csv
 import server/scenarios { CommandResult }
-import ../main { failure, header, run_records, with_tool }
+import ../main { failure, report_header, run_records, with_tool }
 
 test "records around the transition pass over only a short period that comes next" with scenarios {
   input = """
@@ -15,7 +15,7 @@ test "records around the transition pass over only a short period that comes nex
     F,2018-06-02,close of the fiscal month after termination plus three
     G,2018-05-06,close of the fiscal quarter of termination plus three
     """
-  stdout = header + """
+  stdout = report_header + """
     A,2017-01-28,close of the fiscal year after termination plus three,2021-06-26,FY2018 (2017-01-29 to 2018-02-03),FY2021 (2020-06-28 to 2021-06-26),"FY2018 has 53 weeks; TY2018 is a transition year of 147 days; counted to a later close to make up for the transition",""
     B,2017-01-29,close of the fiscal year after termination plus three,2022-06-25,FY2019 (2018-07-01 to 2019-06-29),FY2022 (2021-06-27 to 2022-06-25),"FY2018 has 53 weeks; TY2018 is a transition year of 147 days; passed over TY2018 because it is short",""
     C,2018-02-04,close of the fiscal year after termination plus three,2022-06-25,FY2019 (2018-07-01 to 2019-06-29),FY2022 (2021-06-27 to 2022-06-25),TY2018 is a transition year of 147 days,
@@ -32,7 +32,7 @@ test "a spreadsheet's export, with one rule for all of it" with scenarios {
   input = "\u{feff}Owner, Trigger ,ID,,\r\n\"Lee, Ann\", 2018-03-01,X-1,,\r\n\r\n"
 
   // The CSV writer quotes the rest of a row after a cell that starts with a space.
-  stdout = header
+  stdout = report_header
     + `X-1," 2018-03-01","fiscal year end plus 0","2018-06-30",`
     + `"TY2018 (2018-02-04 to 2018-06-30)","TY2018 (2018-02-04 to 2018-06-30)",`
     + `"TY2018 is a transition year of 147 days",""`
@@ -41,13 +41,13 @@ test "a spreadsheet's export, with one rule for all of it" with scenarios {
     expect run_records(input, "--rule 'fiscal year end plus 0'") == CommandResult { stdout }
     expect run_records(input, "--rule 'fiscal year end'")
       == failure(1, `the rule ends where it needs "plus" and a number of years`)
-    expect run_records("id,trigger,rule\n") == CommandResult { stdout: header }
+    expect run_records("id,trigger,rule\n") == CommandResult { stdout: report_header }
   })
 }
 
 test "a record is placed from its trigger, and not from another date beside it" with scenarios {
   input = "id,created,trigger,rule\nHR-1,2009-04-06,2019-03-15,fiscal year end plus seven\n"
-  stdout = header
+  stdout = report_header
     + "HR-1,2019-03-15,fiscal year end plus seven,2026-06-27,FY2019 (2018-07-01 to 2019-06-29),"
     + "FY2026 (2025-06-29 to 2026-06-27),FY2024 has 53 weeks,\n"
   with_tool(() => { expect run_records(input) == CommandResult { stdout } })
@@ -56,7 +56,7 @@ test "a record is placed from its trigger, and not from another date beside it" 
 test "a cell can't run as a spreadsheet's formula" with scenarios {
   with_tool(() => {
     report = run_records("id,trigger,rule\n=1+1,2019-03-15,fiscal year end plus 1").stdout
-    expect report.starts_with(header + `"'=1+1","2019-03-15",`)
+    expect report.starts_with(report_header + `"'=1+1","2019-03-15",`)
   })
 }
 
@@ -69,7 +69,7 @@ test "a refused record keeps its row, and the others are still placed" with scen
     D,1999-01-01,fiscal year end plus 1
     E,2019-03-15,
     """
-  stdout = header + """
+  stdout = report_header + """
     A,2020-05-01,fiscal year end plus 2 moons,,,,,"the rule has ""moons"" where it needs a unit (only years are known)"
     B,2019-03-15,fiscal quarter end plus 1,2020-03-28,FY2019 Q3 (2018-12-30 to 2019-03-30),FY2020 Q3 (2019-12-29 to 2020-03-28),,
     C,03/15/2019,fiscal year end plus 1,,,,,the trigger isn't a date written as YYYY-MM-DD
@@ -122,7 +122,9 @@ test "--rule applies whatever a column with another name says" with scenarios {
   with_tool(() => {
     outcome = run_records(input, "--rule 'fiscal year end plus 1'")
     expect outcome.exit_code == 0
-    expect outcome.stdout.starts_with(header + "A,2019-03-15,fiscal year end plus 1,2020-06-27,")
+    expect outcome.stdout.starts_with(
+      report_header + "A,2019-03-15,fiscal year end plus 1,2020-06-27,"
+    )
   })
 }
 

@@ -59,18 +59,18 @@ pub data SeriesRule {
 
 fn SeriesRule.has(self, flaw: RuleFlaw) -> Bool { @chance == 1 and @flaw == flaw }
 
+fn SeriesRule.rule(self) -> Rule { Rule { period: @period, start: @start, years: @years } }
+
 fn SeriesRule.wording(self) -> Text {
   if @has(:permanent) { return "Permanent" + " ".repeat(@spelling) }
   if @has(:unreadable) { return "fiscal year end plus 1 moon{@years}" }
   if @has(:too_long) { return "fiscal year end plus 9999" }
 
-  link = if @start is :next_period { "after" } else { "of" }
-  "close of the fiscal {@period.name} {link} payment plus {@years}"
+  samples.wording(@rule())
 }
 
 fn SeriesRule.answer(self, trigger: Date) -> model.Answer {
-  rule = Rule { period: @period, start: @start, years: @years }
-  model.answer(model.closes(mover, @period, 26), rule, trigger)
+  model.answer(model.closes(mover, @period, 26), @rule(), trigger)
 }
 
 pub data Hold { matter: Few, is_on_id: Bool, number: Few, spelling: Few }

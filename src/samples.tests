@@ -1,6 +1,7 @@
 // Companies, dates and helpers that several modules' tests share.
 
 import time { Date }
+import ./rules { Rule }
 import ./settings { Settings, Transition, YearEnd }
 
 pub fn day(text: Str) -> Date { Date.parse(text) else panic("a test's date is valid") }
@@ -55,6 +56,11 @@ pub fn Company.settings(self) -> Settings {
   })
 
   Settings { first_year: @first_year, year_end: @before, transition }
+}
+
+pub fn wording(rule: Rule) -> Text {
+  link = if rule.start is :next_period { "after" } else { "of" }
+  "close of the fiscal {rule.period.name} {link} payment plus {rule.years}"
 }
 
 // Whether the cell has both a comma and a line break, and starts with either and ends with either.

@@ -7,12 +7,12 @@ import ../calendar { PeriodKind }
 import ../main { TriggerOffset, ditto_failure, quoted_line, run_records, with_tool }
 import ../model
 import ../rules { Rule, Start }
-import ../samples { day, mover, shifted }
+import ../samples { day, mover, shifted, wording }
 
 type FewYears = Int where 0 <= it <= 5
 type Flaw = no_flaw | bad_rule(Text) | bad_trigger(Text) | too_early | too_late
 
-data Entry {
+data SampleRecord {
   id: Text,
   offset: TriggerOffset,
   period: PeriodKind,
@@ -21,18 +21,15 @@ data Entry {
   flaw: Flaw,
 }
 
-type Entries = List<Entry> where it.size <= 12
+type SampleRecords = List<SampleRecord> where it.size <= 12
 
-fn Entry.date(self) -> Date { shifted(day("2014-01-01"), @offset) }
+fn SampleRecord.date(self) -> Date { shifted(day("2014-01-01"), @offset) }
 
-fn wording(rule: Rule) -> Text {
-  link = if rule.start is :next_period { "after" } else { "of" }
-  "close of the fiscal {rule.period.name} {link} payment plus {rule.years}"
-}
+fn SampleRecord.rule(self) -> Rule { Rule { period: @period, start: @start, years: @years } }
 
 // Its id, trigger and rule.
-fn Entry.cells(self) -> List<Text> {
-  rule = wording(Rule { period: @period, start: @start, years: @years })
+fn SampleRecord.cells(self) -> List<Text> {
+  rule = wording(@rule())
   match @flaw {
     :no_flaw => [@id, "{@date()}", rule]
     :bad_rule(text) => [@id, "{@date()}", "{rule} moons{text}"]
@@ -43,34 +40,33 @@ fn Entry.cells(self) -> List<Text> {
 }
 
 // Its cutoff, periods and notes, by the plain model.
-fn Entry.modeled(self) -> List<Text> {
+fn SampleRecord.modeled(self) -> List<Text> {
   if @flaw is not :no_flaw { return ["", "", "", ""] }
 
-  rule = Rule { period: @period, start: @start, years: @years }
-  answer = model.answer(model.closes(mover, @period, 30), rule, @date())
+  answer = model.answer(model.closes(mover, @period, 30), @rule(), @date())
   ["{answer.date}", answer.from, answer.to, answer.notes.join("; ")]
 }
 
-fn check_report(entries: [Entry], line_ending: Str) {
-  lines = ["id,trigger,rule"] + entries.map(entry => quoted_line(entry.cells()))
+fn check_report(records: [SampleRecord], line_ending: Str) {
+  lines = ["id,trigger,rule"] + records.map(record => quoted_line(record.cells()))
   outcome = run_records(lines.join(line_ending))
-  if entries.find_where(entry => samples.has_ditto_shape(entry.id)) is some(at) {
+  if records.find_where(record => samples.has_ditto_shape(record.id)) is some(at) {
     expect outcome == ditto_failure("in.csv", lines[..=at].sum(line => line.count("\n") + 1) + 1)
     return
   }
 
   rows = csv.rows(outcome.stdout, ',')
-  expect rows.size == entries.size + 1
-  for at, entry in entries {
+  expect rows.size == records.size + 1
+  for at, record in records {
     row = rows[at + 1]
     expect row.size == 8
-    expect row[..3].map(cell => csv.unescape_formula(cell)) == entry.cells()
-    expect row[3..7] == entry.modeled()
-    expect row[7].is_empty() == (entry.flaw is :no_flaw)
+    expect row[..3].map(cell => csv.unescape_formula(cell)) == record.cells()
+    expect row[3..7] == record.modeled()
+    expect row[7].is_empty() == (record.flaw is :no_flaw)
   }
 
   // Each refusal has one line on standard error, and their total has one more.
-  refused = entries.count(entry => entry.flaw is not :no_flaw)
+  refused = records.count(record => record.flaw is not :no_flaw)
   expect outcome.exit_code == if refused == 0 { 0 } else { 1 }
   expect outcome.stderr.lines().size == if refused == 0 { 0 } else { refused + 1 }
 }
@@ -99,10 +95,10 @@ test "date prints the model's answer, on and off a close" (
 }
 
 test "each record keeps its own row, with the model's cutoff or a reason" (
-  entries: Entries,
+  records: SampleRecords,
   is_crlf: Bool,
 ) with scenarios {
-  with_tool(() => check_report(entries, if is_crlf { "\r\n" } else { "\n" }))
+  with_tool(() => check_report(records, if is_crlf { "\r\n" } else { "\n" }))
 }
 
 test "records with awkward or repeated ids keep their rows" with scenarios {
@@ -122,6 +118,19 @@ test "records with awkward or repeated ids keep their rows" with scenarios {
     "\u{feff}",
     "\u{0}",
   )
-  entry = Entry { id, offset: 0, period: :year, start: :own_period, years: 1, flaw: :no_flaw }
-  with_tool(() => check_report([entry, entry, Entry { ..entry, flaw: :bad_rule(id) }, entry], "\n"))
+  record = SampleRecord {
+    id,
+    offset: 0,
+    period: :year,
+    start: :own_period,
+    years: 1,
+    flaw: :no_flaw,
+  }
+
+  with_tool(
+    () => check_report(
+      [record, record, SampleRecord { ..record, flaw: :bad_rule(id) }, record],
+      "\n",
+    )
+  )
 }

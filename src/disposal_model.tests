@@ -114,8 +114,10 @@ fn Files.schedule(self) -> List<SeriesRule> {
   List.filled_by(3, at => SeriesRule { ..@first[at], series: at }) + @further
 }
 
+pub const inventory_columns = "trigger,created,series,id"
+
 pub fn Files.inventory_text(self) -> Text {
-  "trigger,created,series,id\n" + @rows.map(row => row.cells().join(",")).join("\n")
+  "{inventory_columns}\n" + @rows.map(row => row.cells().join(",")).join("\n")
 }
 
 pub fn Files.schedule_text(self) -> Text {

@@ -64,6 +64,15 @@ pub fn ditto_failure(file: Str, line: Int) -> CommandResult {
   failure(2, "{file}: line {line}: a pair of quotes looks like ditto marks, which would hide a row")
 }
 
+// The rows that follow the header, each as a map from a column's name to its cell.
+pub fn by_column(rows: [List<Text>]) -> List<Map<Text, Text>> {
+  header = rows[0]
+  rows[1..].map(row => {
+    expect row.size == header.size
+    Map.of_pairs(List.filled_by(row.size, at => (copy header[at], copy row[at])))
+  })
+}
+
 pub fn quoted_line(cells: [Text]) -> Text {
   cells.map(cell => "\"" + cell.replace("\"", "\"\"") + "\"").join(",")
 }

@@ -4,7 +4,9 @@ import csv
 import time { Date }
 import server/scenarios { CommandResult, run_command }
 import ../calendar { PeriodKind }
-import ../main { TriggerOffset, ditto_failure, quoted_line, run_records, with_tool }
+import ../main {
+  TriggerOffset, by_column, ditto_failure, quoted_line, report_header, run_records, with_tool,
+}
 import ../model
 import ../rules { Rule, Start }
 import ../samples { day, mover, shifted, wording }
@@ -55,14 +57,14 @@ fn check_report(records: [SampleRecord], line_ending: Str) {
     return
   }
 
-  rows = csv.rows(outcome.stdout, ',')
-  expect rows.size == records.size + 1
+  expect outcome.stdout.starts_with(report_header)
+  rows = by_column(csv.rows(outcome.stdout, ','))
+  expect rows.size == records.size
   for at, record in records {
-    row = rows[at + 1]
-    expect row.size == 8
-    expect row[..3].map(cell => csv.unescape_formula(cell)) == record.cells()
-    expect row[3..7] == record.modeled()
-    expect row[7].is_empty() == (record.flaw is :no_flaw)
+    row = rows[at]
+    expect ["id", "trigger", "rule"].map(name => csv.unescape_formula(row[name])) == record.cells()
+    expect [row["cutoff"], row["counted_from"], row["counted_to"], row["notes"]] == record.modeled()
+    expect row["refused"].is_empty() == (record.flaw is :no_flaw)
   }
 
   // Each refusal has one line on standard error, and their total has one more.

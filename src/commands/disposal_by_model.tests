@@ -4,18 +4,23 @@ import csv
 import time { Date }
 import server/scenarios { CommandResult }
 import ../disposal_model { Few, Files, Only }
-import ../main { TriggerOffset, run_disposal, with_tool }
+import ../main { TriggerOffset, by_column, list_header, run_disposal, with_tool }
 import ../samples { day, shifted }
 
 fn run_files(files: Files, on: Date, only: Str? = none) -> CommandResult {
   run_disposal(files.inventory_text(), files.schedule_text(), files.holds_text(), "{on}", only)
 }
 
+// The list by the model, header first.
+fn modeled_rows(files: Files, on: Date, only: Only? = none) -> List<List<Text>> {
+  csv.rows(list_header(disposal_model.inventory_columns), ',') + files.list(on, only)
+}
+
 fn check_list(files: Files, on: Date, only: Only? = none, spelling: Few = 0) {
   option = only.map(wanted => wanted.option(spelling))
   outcome = run_files(files, on, option)
   rows = csv.rows(outcome.stdout, ',').map(row => row.map(cell => csv.unescape_formula(cell)))
-  expect rows[1..] == files.list(on, only)
+  expect rows == modeled_rows(files, on, only)
 
   // Each problem has one line on standard error, and their total has one more.
   places = files.reported(only)
@@ -33,7 +38,7 @@ fn check_list(files: Files, on: Date, only: Only? = none, spelling: Few = 0) {
 }
 
 fn due_rows(files: Files, on: Date) -> List<Bool> {
-  csv.rows(run_files(files, on).stdout, ',').map(row => row[4] == "due")
+  by_column(csv.rows(run_files(files, on).stdout, ',')).map(row => row["status"] == "due")
 }
 
 test "a disposal list is the model's, on the first cutoff in it and on the days after" (
@@ -42,7 +47,8 @@ test "a disposal list is the model's, on the first cutoff in it and on the days 
 ) with scenarios {
   set_time_limit(120s)
   late = shifted(day("2019-01-01"), offset)
-  cutoff = files.list(late).filter_map(row => Date.parse(row[7])).first() else late
+  rows = by_column(modeled_rows(files, late))
+  cutoff = rows.filter_map(row => Date.parse(row["cutoff"])).first() else late
   with_tool(() => for on in [cutoff, shifted(cutoff, 1), late] { check_list(files, on) })
 }
 

@@ -2,7 +2,7 @@
 
 import csv
 import server/scenarios { CommandResult }
-import ../main { failure, report_header, run_records, with_tool }
+import ../main { by_column, failure, report_header, run_records, with_tool }
 
 test "records around the transition pass over only a short period that comes next" with scenarios {
   input = """
@@ -94,7 +94,8 @@ test "a row of empty cells is a refused record, and a blank line isn't a record"
   with_tool(() => {
     outcome = run_records("id,trigger,rule\n\n,,\n\n")
     expect outcome.exit_code == 1
-    expect csv.rows(outcome.stdout, ',').map(row => row[7].is_empty()) == [false, false]
+    rows = by_column(csv.rows(outcome.stdout, ','))
+    expect rows.map(row => row["refused"].is_empty()) == [false]
     expect outcome.stderr.starts_with("fiscal-cutoff: in.csv: line 3: ")
     expect outcome.stderr.ends_with("refused 1 of 1 record\n")
   })

@@ -86,6 +86,24 @@ test "the date that's printed is the anniversary, if the close is too early" wit
   })
 }
 
+test "a trigger on February 29 has its anniversary on March 1" with scenarios {
+  february = `{ "first_year": 2001, "year_end": `
+    + `{ "method": "last", "weekday": "saturday", "month": "february" } }`
+  stdout = """
+    Cutoff:       2021-03-01
+    Counted from: FY2020 (2019-02-24 to 2020-02-29)
+    Counted to:   FY2021 (2020-03-01 to 2021-02-27)
+    Note:         FY2020 has 53 weeks
+    Note:         kept 2 days past the fiscal close to make full calendar years
+
+    """
+  with_tool(() => {
+    write_file("february.json", february)
+    expect run_command("-c february.json date 'fiscal year end plus one' 2020-02-29")
+      == CommandResult { stdout }
+  })
+}
+
 test "a rule or a trigger that's refused" with scenarios {
   with_tool(() => {
     expect run_command("-c company.json date 'fiscal year end plus 7 moons' 2016-12-01")

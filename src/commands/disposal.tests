@@ -119,6 +119,34 @@ test "holds cover ids and series, and block the rows that share an id" with scen
   })
 }
 
+test "other columns affect no status, and matters are listed as they're written" with scenarios {
+  inventory = """
+    id,series,trigger,status
+    A,AP,2010-01-01,held
+    B,AP,2010-01-01,due
+    """
+  schedule = """
+    series,rule,rule 2
+    AP,fiscal year end plus 7,permanent
+    HR,fiscal year end plus 7,
+    """
+  hold_list = """
+    matter,id,series
+    tax audit,B,
+    Wage claim,,HR
+    Tax audit,b,
+    tax audit,B,
+    """
+  stdout = list_header("id,series,trigger,status") + """
+    A,AP,2010-01-01,held,due,,fiscal year end plus 7,2017-01-28,FY2010 (2009-02-01 to 2010-01-30),FY2017 (2016-01-31 to 2017-01-28),FY2013 has 53 weeks,
+    B,AP,2010-01-01,due,held,"tax audit; Tax audit","fiscal year end plus 7","2017-01-28","FY2010 (2009-02-01 to 2010-01-30)","FY2017 (2016-01-31 to 2017-01-28)","FY2013 has 53 weeks",""
+
+    """
+  with_tool(() => {
+    expect run_disposal(inventory, schedule, hold_list) == CommandResult { stdout }
+  })
+}
+
 test "no cell of a disposal list can run as a formula" with scenarios {
   inventory = "\u{feff}=a,id,series,trigger\r\n=b,1,HR-200,\r\n"
   header = quoted(list_header("'=a,id,series,trigger").trim())
@@ -181,6 +209,49 @@ test "a refused row is listed and reported, and blocks its id" with scenarios {
   })
 }
 
+test "the first of equal rules is shown, and a permanent series can still be refused"
+    with scenarios {
+  inventory = """
+    id,series,trigger
+    A,PAY,2021-02-01
+    B,PAY,2021-05-03
+    C,GOV,1987-05-04
+    D,GOV,soon
+    E,TAX,soon
+    F,PAY,
+    """
+  schedule = """
+    series,rule
+    PAY,Close of the fiscal year of payment plus three years
+    PAY,end of fiscal quarter after filing plus 3
+    PAY,fiscal year end plus 3
+    PAY,close of the fiscal quarter after payment plus 3
+    GOV,fiscal year end plus 1
+    GOV,PERMANENT
+    GOV,permanent
+    TAX,permanent
+    TAX,fiscal year end plus 18 months
+    """
+  stdout = list_header() + """
+    A,PAY,2021-02-01,due,,Close of the fiscal year of payment plus three years,2024-06-29,FY2021 (2020-06-28 to 2021-06-26),FY2024 (2023-06-25 to 2024-06-29),FY2024 has 53 weeks,
+    B,PAY,2021-05-03,due,,end of fiscal quarter after filing plus 3,2024-09-28,FY2022 Q1 (2021-06-27 to 2021-09-25),FY2025 Q1 (2024-06-30 to 2024-09-28),FY2024 has 53 weeks,
+    C,GOV,1987-05-04,permanent,,PERMANENT,,,,,
+    D,GOV,soon,refused,,,,,,,the trigger isn't a date written as YYYY-MM-DD
+    E,TAX,soon,refused,,,,,,,"the rule has ""months"" where it needs a unit (only years are known)"
+    F,PAY,,waiting,,,,,,,
+
+    """
+  stderr = """
+    fiscal-cutoff: inventory.csv: line 5: the trigger isn't a date written as YYYY-MM-DD
+    fiscal-cutoff: inventory.csv: line 6: the rule has "months" where it needs a unit (only years are known)
+    fiscal-cutoff: refused 2 of 6 rows
+
+    """
+  with_tool(() => {
+    expect run_disposal(inventory, schedule) == CommandResult { exit_code: 1, stdout, stderr }
+  })
+}
+
 test "a hold on an id that no row has is reported" with scenarios {
   hold_list = """
     matter,id,series
@@ -197,6 +268,41 @@ test "a hold on an id that no row has is reported" with scenarios {
     """
   with_tool(() => {
     expect run_disposal(one_invoice, hold_list: hold_list)
+      == CommandResult { exit_code: 1, stdout, stderr }
+  })
+}
+
+test "refused rows are reported before unmatched holds, and one line counts both" with scenarios {
+  inventory = """
+    id,series,trigger
+    A,AP,2010-01-01
+    B,ZZ,2010-01-01
+    """
+  schedule = """
+    series,rule
+    AP,fiscal year end plus 7
+    HR,fiscal year end plus 7
+    """
+  hold_list = """
+    matter,id,series
+    Suit,B,
+    Suit,X1,
+    Audit,X2,
+    """
+  stdout = list_header() + """
+    A,AP,2010-01-01,due,,fiscal year end plus 7,2017-01-28,FY2010 (2009-02-01 to 2010-01-30),FY2017 (2016-01-31 to 2017-01-28),FY2013 has 53 weeks,
+    B,ZZ,2010-01-01,refused,Suit,,,,,,the series isn't in the schedule
+
+    """
+  stderr = """
+    fiscal-cutoff: inventory.csv: line 3: the series isn't in the schedule
+    fiscal-cutoff: holds.csv: line 3: no row has the id X1
+    fiscal-cutoff: holds.csv: line 4: no row has the id X2
+    fiscal-cutoff: refused 1 of 2 rows, and found no row for 2 holds
+
+    """
+  with_tool(() => {
+    expect run_disposal(inventory, schedule, hold_list)
       == CommandResult { exit_code: 1, stdout, stderr }
   })
 }

@@ -125,6 +125,19 @@ test "a value that chooses no row is named" with scenarios {
   })
 }
 
+test "a value that chooses no row is named before the count of unmatched holds" with scenarios {
+  inventory = "id,series,trigger,owner\nA,AP-100,soon,Payables\n"
+  stderr = """
+    fiscal-cutoff: holds.csv: line 2: no row has the id X1
+    fiscal-cutoff: found no row for --only owner=Legal, and found no row for 1 hold
+
+    """
+  with_tool(() => {
+    expect run_only("owner=Legal", inventory, "matter,id,series\nSuit,X1,\n")
+      == CommandResult { exit_code: 1, stdout: department_header, stderr }
+  })
+}
+
 test "--only needs an = and a column that isn't blank" with scenarios {
   with_tool(() => {
     expect run_only(each("Payables", "", "=", "=Payables", " \u{200b}=Payables"))

@@ -86,6 +86,38 @@ test "a control character hides no hold or rule, and doesn't fill an id" with sc
   })
 }
 
+test "an accent counts however it's typed, and the dot of an i doesn't" with scenarios {
+  inventory = """
+    id,series,trigger
+    Caf\u{e9}-1,AP,2010-01-01
+    CAFE\u{301}-1,AP,2010-01-01
+    Cafe-1,AP,2010-01-01
+    i\u{307}zmir,AP,2010-01-01
+    \u{ed}zmir,AP,2010-01-01
+    """
+  schedule = """
+    series,rule
+    AP,fiscal year end plus 7
+    HR,fiscal year end plus 7
+    """
+  hold_list = """
+    matter,id,series
+    Suit,caf\u{e9}-1,
+    Audit,\u{130}ZM\u{130}R,
+    """
+  stdout = list_header() + """
+    Caf\u{e9}-1,AP,2010-01-01,held,Suit,{seven_years}
+    CAFE\u{301}-1,AP,2010-01-01,held,Suit,{seven_years}
+    Cafe-1,AP,2010-01-01,due,,{seven_years}
+    i\u{307}zmir,AP,2010-01-01,held,Audit,{seven_years}
+    \u{ed}zmir,AP,2010-01-01,due,,{seven_years}
+
+    """
+  with_tool(() => {
+    expect run_disposal(inventory, schedule, hold_list) == CommandResult { stdout }
+  })
+}
+
 test "Turkish capitals hide no hold, rule or chosen row" with scenarios {
   inventory = """
     id,series,trigger,owner

@@ -90,6 +90,32 @@ test "a refused record keeps its row, and the others are still placed" with scen
   })
 }
 
+test "a record that's refused under --rule shows that rule, and has its own line" with scenarios {
+  input = """
+    Trigger,Retention Rule,ID
+    2019-03-15,fiscal year end plus 1,A
+
+    2019-02-29,,B
+    1999-12-31,,C
+    """
+  stdout = report_header + """
+    A,2019-03-15,fiscal quarter end plus twenty-five,2044-03-26,FY2019 Q3 (2018-12-30 to 2019-03-30),FY2044 Q3 (2043-12-27 to 2044-03-26),"FY2024 has 53 weeks; FY2029 has 53 weeks; FY2035 has 53 weeks; FY2040 has 53 weeks",""
+    B,2019-02-29,fiscal quarter end plus twenty-five,,,,,the trigger isn't a date written as YYYY-MM-DD
+    C,1999-12-31,fiscal quarter end plus twenty-five,,,,,the trigger is outside the fiscal calendar
+
+    """
+  stderr = """
+    fiscal-cutoff: in.csv: line 4: the trigger isn't a date written as YYYY-MM-DD
+    fiscal-cutoff: in.csv: line 5: the trigger is outside the fiscal calendar
+    fiscal-cutoff: refused 2 of 3 records
+
+    """
+  with_tool(() => {
+    expect run_records(input, "--rule 'fiscal quarter end plus twenty-five'")
+      == CommandResult { exit_code: 1, stdout, stderr }
+  })
+}
+
 test "a row of empty cells is a refused record, and a blank line isn't a record" with scenarios {
   with_tool(() => {
     outcome = run_records("id,trigger,rule\n\n,,\n\n")

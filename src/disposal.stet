@@ -7,9 +7,10 @@ import time { Date }
 import ./calendar { Calendar }
 import ./cutoffs { Cutoff }
 import ./holds { Holds }
+import ./names { Name }
 import ./records { Refusal }
 import ./schedules { Entry, Retention, Schedule }
-import ./sheets { BadFile, Name, send_row }
+import ./sheets { BadFile, send_row }
 
 // Chooses the rows that have a value in a column. Both are as they were written.
 pub data Filter { column: Text, value: Text }

@@ -1,8 +1,9 @@
 // Legal holds, each of which keeps the rows that have one id or one series.
 
 import csv
+import ./names { Name }
 import ./schedules { Schedule }
-import ./sheets { Name }
+import ./sheets
 
 pub type Target = id(Name) | series(Name)
 

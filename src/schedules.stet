@@ -4,9 +4,10 @@ import csv
 import time { Date }
 import ./calendar { Calendar }
 import ./cutoffs { Cutoff }
+import ./names { Name }
 import ./records { Refusal }
 import ./rules { BadRule, Rule }
-import ./sheets { Name }
+import ./sheets
 
 // What a rule in the schedule says. One that can't be read only affects its own series.
 pub type Term = permanent | counted(Rule) | unreadable(BadRule)

@@ -1,53 +1,10 @@
 // Reads and writes the CSV files that people keep in spreadsheets.
 
 import csv
-import unicode
+import ./names { Name }
 
 // Something that makes the whole file unusable.
 pub data BadFile { reason: Text }
-
-// A column's name, an id or a series as a person reads it, without its capitals, surrounding spaces
-// or invisible characters, and with one kind of space and of hyphen. The way that a name was typed
-// mustn't hide a column, a rule or a hold.
-pub type Name { key: Text }
-
-fn is_invisible(c: Char) -> Bool {
-  unicode.is_default_ignorable(c) or (unicode.category(c) is :control and not c.is_space())
-}
-
-fn is_hyphen(c: Char) -> Bool { c is '\u{2010}'..='\u{2015}' | '\u{2212}' }
-
-const dotless_i = 'ı'
-const dot_above = '\u{307}'
-
-// Whether this is a mark that Unicode puts between a letter and its dot, such as an accent below.
-fn comes_before_dot(c: Char) -> Bool {
-  not unicode.nfd("{dot_above}{c}").starts_with("{dot_above}")
-}
-
-// Turkish pairs I with ı, and İ with i, so all four have to be one letter. Once capitals are
-// folded, what's left of them is ı, and an i that may be followed by İ's dot.
-fn with_plain_i(folded: Str) -> Text {
-  var plain = "", is_on_i = false
-  for c in unicode.nfd(folded).chars {
-    if is_on_i and c == dot_above { continue }
-    letter = if c == dotless_i { 'i' } else { c }
-    is_on_i = letter == 'i' or (is_on_i and comes_before_dot(letter))
-    plain.push_char(letter)
-  }
-
-  plain
-}
-
-pub fn Name.new(cell: Str) -> Name {
-  // Invisible characters go first, so that one can't split a run of spaces.
-  visible = unicode.split_where(cell, is_invisible).join("")
-  spaced = unicode.words(visible).join(" ")
-  plain = unicode.split_where(spaced, is_hyphen).join("-")
-  Name { key: with_plain_i(unicode.name_key(plain)) }
-}
-
-pub fn Name.is_blank(self) -> Bool { @key.is_empty() }
 
 // A file that's read a row at a time. A damaged one is refused whole, because a misplaced quote can
 // hide the rows after it.

@@ -15,13 +15,17 @@ fn Symbol.ways(self) -> List<Text> {
     :i_acute => ["\u{ed}", "\u{cd}", "i\u{301}", "ı\u{301}", "İ\u{301}"]
     :i_dot_below => ["\u{1ecb}", "\u{1eca}", "ı\u{323}", "İ\u{323}", "\u{1eca}\u{307}"]
     :one => ["1"]
-    :space => each_char(
-      " \t\n\u{b}\u{c}\r\u{85}\u{a0}\u{1680}\u{2000}\u{2001}\u{2002}\u{2003}\u{2004}\u{2005}"
-        + "\u{2006}\u{2007}\u{2008}\u{2009}\u{200a}\u{2028}\u{2029}\u{202f}\u{205f}\u{3000}"
-    )
+    :space => spaces()
     :hyphen => each_char("-\u{2010}\u{2011}\u{2012}\u{2013}\u{2014}\u{2015}\u{2212}")
     :nothing => [""] + invisibles()
   }
+}
+
+pub fn spaces() -> List<Text> {
+  each_char(
+    " \t\n\u{b}\u{c}\r\u{85}\u{a0}\u{1680}\u{2000}\u{2001}\u{2002}\u{2003}\u{2004}\u{2005}"
+      + "\u{2006}\u{2007}\u{2008}\u{2009}\u{200a}\u{2028}\u{2029}\u{202f}\u{205f}\u{3000}"
+  ) + ["\r\n"]
 }
 
 // The control characters that aren't spaces, and then those that Unicode calls default-ignorable.
@@ -46,7 +50,7 @@ const invisible_ranges: [(u32, u32)] = [
   (0xfff0, 0xfff8),
 ]
 
-fn invisibles() -> List<Text> {
+pub fn invisibles() -> List<Text> {
   invisible_ranges.flat_map(((first, last)) => chars_in(first, last))
 }
 

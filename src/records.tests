@@ -1,33 +1,23 @@
 // A column is found by its name as a person sees it. One that was missed would be ignored, and its
 // records could get another rule or trigger with no warning.
 
-// Some of each sort, written out here so as not to depend on the library that the code uses.
-const spaces: [Str] = [" ", "\t", "\r\n", "\u{85}", "\u{a0}", "\u{2009}", "\u{202f}", "\u{3000}"]
-
-const invisibles: [Str] = [
-  "\u{ad}",
-  "\u{200b}",
-  "\u{200d}",
-  "\u{200e}",
-  "\u{202a}",
-  "\u{2060}",
-  "\u{fe0f}",
-  "\u{feff}",
-]
+import ./names { invisibles, spaces }
 
 type Pick = Int where 0 <= it <= 7
 
 // A change to a name that leaves it reading the same.
-type Disguise = capital(Pick) | space_before(Pick) | space_after(Pick) | invisible(Pick, Pick)
+type Disguise = capital(Pick) | space_before(u8) | space_after(u8) | invisible(u8, Pick)
+
+fn one_of(choices: [Text], which: u8) -> Text { choices[Int(which) % choices.size] }
 
 fn disguised(name: Str, disguises: [Disguise]) -> Text {
   var pieces: List<Text> = name.char_list().map(letter => "{letter}")
   for disguise in disguises {
     match disguise {
       :capital(at) => pieces[at % pieces.size] = pieces[at % pieces.size].upper_ascii()
-      :space_before(which) => pieces.insert(0, spaces[which])
-      :space_after(which) => pieces.push(spaces[which])
-      :invisible(which, at) => pieces.insert(at % (pieces.size + 1), invisibles[which])
+      :space_before(which) => pieces.insert(0, one_of(spaces(), which))
+      :space_after(which) => pieces.push(one_of(spaces(), which))
+      :invisible(which, at) => pieces.insert(at % (pieces.size + 1), one_of(invisibles(), which))
     }
   }
 
@@ -44,6 +34,17 @@ test "columns are found however their names are disguised" (disguises: List<Disg
   header = ["id", "trigger", "rule"].map(name => disguised(name, disguises)).join(",")
   expect reading(header, "A,B,C") == "A B C"
   expect reading(header, "A,B,C", "D") == "it has a rule column, so --rule can't be used"
+}
+
+// The lists are long, so a generated disguise may miss some of their characters.
+test "no space or invisible character hides a column" {
+  for unseen in spaces() + invisibles() {
+    expect reading("id,trigger,\"{unseen}rule{unseen}\"", "A,B,C") == "A B C"
+  }
+
+  for unseen in invisibles() {
+    expect reading("id,trigger,\"ru{unseen}le\"", "A,B,C") == "A B C"
+  }
 }
 
 test "a second column that reads the same is refused" (disguises: List<Disguise>) {

@@ -8,7 +8,7 @@ import ./calendar { Calendar }
 import ./cutoffs { Cutoff }
 import ./holds { Holds }
 import ./names { Name }
-import ./records { Refusal }
+import ./outcomes { Outcome, Refusal }
 import ./schedules { Entry, Retention, Schedule }
 import ./sheets { BadFile, send_row }
 
@@ -145,23 +145,22 @@ fn decide(fiscal: Calendar, policy: Policy, items: [Item]) -> List<Verdict> {
   verdicts
 }
 
-const added_columns: List<Text> = [
-  "status", "holds", "rule", "cutoff", "counted_from", "counted_to", "notes", "refused",
-]
+const added_columns: List<Text> = ["status", "holds", "rule"] + outcomes.columns
 
-// The rule, and then the cells that `records` gives for it.
-fn retention_cells(retention: Retention) -> List<Text> {
+// The rule that's shown, and the outcome beside it.
+fn shown(retention: Retention) -> (Str, Outcome) {
   match retention {
-    :refused(refusal) => [""] + records.refusal_cells(refusal)
-    :permanent(rule) => [rule, "", "", "", "", ""]
-    :waiting => ["", "", "", "", "", ""]
-    :through(rule, cutoff) => [rule] + records.cutoff_cells(cutoff)
+    :refused(refusal) => ("", Outcome { refused: refusal.reason })
+    :permanent(rule) => (rule, Outcome {})
+    :waiting => ("", Outcome {})
+    :through(rule, cutoff) => (rule, Outcome.placed(cutoff))
   }
 }
 
 fn Item.row(self, verdict: Verdict, legal_holds: Holds) -> List<Text> {
   matters = legal_holds.matters(@id, @series).join("; ")
-  @cells + [verdict.status.name, matters] + retention_cells(verdict.retention)
+  (rule, outcome) = shown(verdict.retention)
+  @cells + [verdict.status.name, matters, rule] + outcome.cells()
 }
 
 // Passes the list of chosen rows to `add`, a row at a time. It also tells `on_refusal` of each of

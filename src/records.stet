@@ -4,14 +4,12 @@ import csv
 import time { Date }
 import ./calendar { Calendar }
 import ./cutoffs { Cutoff }
+import ./outcomes { Outcome, Refusal }
 import ./rules
 import ./sheets { BadFile, Sheet, send_row }
 
 // The cells are kept as they were written, so that a record with a bad one can still be reported.
 pub data Record { line: Size, id: Text, trigger: Text, rule: Text }
-
-// Why one record has no cutoff.
-pub data Refusal { reason: Text }
 
 type RuleSource = column(Int) | option(Text)
 
@@ -60,11 +58,6 @@ pub fn parse(text: Str, common_rule: Str?) -> List<Record> {
   records
 }
 
-pub fn parse_trigger(cell: Str) -> Date {
-  Date.parse(cell.trim())
-    else fail Refusal { reason: "the trigger isn't a date written as YYYY-MM-DD" }
-}
-
 // Whether this is the cutoff for the record's own rule and trigger.
 spec fn is_cutoff_for(fiscal: Calendar, record: Record, cutoff: Cutoff) -> Bool {
   rules.parse(record.rule) returns rule
@@ -81,19 +74,11 @@ pub fn Record.cutoff(self, fiscal: Calendar) -> Cutoff {
   claim if fails Refusal(refusal) { not refusal.reason.is_empty() }
 
   rule = rules.parse(@rule) catch e { fail Refusal { reason: "{e}" } }
-  trigger = parse_trigger(@trigger)
+  trigger = outcomes.parse_trigger(@trigger)
   cutoffs.place(fiscal, rule, trigger) catch e { fail Refusal { reason: e.message } }
 }
 
-const report_header: List<Text> = [
-  "id", "trigger", "rule", "cutoff", "counted_from", "counted_to", "notes", "refused",
-]
-
-pub fn cutoff_cells(cutoff: Cutoff) -> List<Text> {
-  ["{cutoff.date}", "{cutoff.counted_from}", "{cutoff.counted_to}", cutoff.notes().join("; "), ""]
-}
-
-pub fn refusal_cells(refusal: Refusal) -> List<Text> { ["", "", "", "", refusal.reason] }
+const report_header: List<Text> = ["id", "trigger", "rule"] + outcomes.columns
 
 // Whether a row starts with the record's own cells, and has its cutoff or else a reason.
 spec fn is_row_for(fiscal: Calendar, record: Record, row: [Text]) -> Bool {
@@ -113,12 +98,12 @@ spec fn is_row_for(fiscal: Calendar, record: Record, row: [Text]) -> Bool {
 fn Record.row(self, fiscal: Calendar, on_refusal: fn(Record, Refusal)) -> List<Text> {
   claim is_row_for(fiscal, self, result)
 
-  outcome = cutoff_cells(@cutoff(fiscal)) catch refusal {
+  outcome = Outcome.placed(@cutoff(fiscal)) catch refusal {
     on_refusal(self, refusal)
-    refusal_cells(refusal)
+    Outcome { refused: refusal.reason }
   }
 
-  [@id, @trigger, @rule] + outcome
+  [@id, @trigger, @rule] + outcome.cells()
 }
 
 // Passes the report to `add`, a row at a time. It also tells `on_refusal` of each refused record.

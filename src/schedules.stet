@@ -5,7 +5,7 @@ import time { Date }
 import ./calendar { Calendar }
 import ./cutoffs { Cutoff }
 import ./names { Name }
-import ./records { Refusal }
+import ./outcomes { Refusal }
 import ./rules { BadRule, Rule }
 import ./sheets
 
@@ -199,7 +199,7 @@ pub fn Schedule.retention(self, fiscal: Calendar, series: Name, trigger: Str) ->
   date: Date? = if trigger.trim().is_empty() {
     none
   } else {
-    records.parse_trigger(trigger) catch refusal { return :refused(refusal) }
+    outcomes.parse_trigger(trigger) catch refusal { return :refused(refusal) }
   }
 
   if entries.first_where(entry => entry.term is :permanent) is some(entry) {

@@ -1,5 +1,7 @@
 // A retention schedule, which gives each series of records its rules.
 
+part schedule_rule, proofs/schedules
+
 import csv
 import time { Date }
 import ./calendar { Calendar }
@@ -86,62 +88,6 @@ pub fn parse(text: Str) -> Schedule {
 
 // How long a record has to be kept, and the text of the rule that says so.
 pub type Retention = refused(Refusal) | permanent(Text) | waiting | through(Text, Cutoff)
-
-// Whether the entry's rule gives this trigger a cutoff, and the day comes after it.
-pub spec fn has_run_out(fiscal: Calendar, entry: Entry, trigger: Date, day: Date) -> Bool {
-  opaque
-  entry.term is :counted(rule) and any cutoff: Cutoff {
-    cutoffs.is_cutoff(fiscal, rule, trigger, cutoff) and cutoff.date < day
-  }
-}
-
-// Whether the series has rules, the trigger is a date, and every one of those rules has run out.
-pub spec fn is_expired(
-  fiscal: Calendar,
-  entries: [Entry],
-  series: Name,
-  trigger: Str,
-  day: Date,
-) -> Bool {
-  opaque
-  (any entry in entries { entry.series == series })
-    and Date.parse(trigger.trim()) is some(date)
-    and every entry in entries {
-      if entry.series == series { has_run_out(fiscal, entry, date, day) }
-    }
-}
-
-pub spec fn ends_before(retention: Retention, day: Date) -> Bool {
-  retention is :through(_, cutoff) and cutoff.date < day
-}
-
-// Whether the entry has this text, and its rule gives the trigger this cutoff.
-pub spec fn gives(
-  fiscal: Calendar,
-  entry: Entry,
-  trigger: Date,
-  text: Str,
-  cutoff: Cutoff,
-) -> Bool {
-  opaque
-  entry.text == text
-    and entry.term is :counted(rule)
-    and cutoffs.is_cutoff(fiscal, rule, trigger, cutoff)
-}
-
-// A rule has only one cutoff, so that one says when it runs out.
-proof fn runs_out_at(fiscal: Calendar, entry: Entry, rule: Rule, trigger: Date, cutoff: Cutoff) {
-  require entry.term == :counted(rule), cutoffs.is_cutoff(fiscal, rule, trigger, cutoff)
-  claim every day: Date {
-    has_run_out(fiscal, entry, trigger, day) == (cutoff.date < day)
-  }
-
-  prove every other: Cutoff {
-    if cutoffs.is_cutoff(fiscal, rule, trigger, other) { other == cutoff }
-  } by {
-    cutoffs.cutoff_is_unique(fiscal, rule, trigger, other, cutoff)
-  }
-}
 
 fn refused(reason: Str) -> Retention { :refused(Refusal { reason }) }
 

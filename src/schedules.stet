@@ -17,40 +17,42 @@ pub type Term = permanent | counted(Rule) | unreadable(BadRule)
 // One row of the schedule, with its rule as it was written.
 pub data Entry { series: Name, text: Text, term: Term }
 
-pub type Schedule {
-  pub readonly entries: List<Entry> = [],
-  by_series: Map<Name, List<Entry>> = Map(),
-  // What `by_series` has, so that a repeat is found without searching its series.
-  indexed: Set<(Name, Term)> = Set(),
+// One series' entries, grouped by kind and without repeats. The first entry stands for the later
+// ones, since it's the one that's shown on a tie.
+type Summary {
+  unreadable: BadRule? = none,
+  permanent: Text? = none,
+  counted: Map<Rule, Text> = Map(),  // Each rule's text, in the schedule's order.
 }
-  // A series has each term only once, so a repeated rule is no more work for any record.
-  claim every _, group in @by_series {
-    every at, entry in group {
-      every earlier in group[..at] { earlier.term != entry.term }
-    }
+
+fn Summary.add(edit self, entry: Entry) {
+  match entry.term {
+    :unreadable(problem) => if @unreadable is none { @unreadable = problem }
+    :permanent => if @permanent is none { @permanent = entry.text }
+    :counted(rule) => if not @counted.has(rule) { @counted[rule] = entry.text }
   }
-  // The index has each entry's term under its own series, and nothing else.
-  claim every entry in @entries { @indexed.has((entry.series, entry.term)) }
-  claim every series: Name, term: Term {
-    @indexed.has((series, term))
-      == (@by_series.get(series) is some(group) and any entry in group { entry.term == term })
+}
+
+pub type Schedule {
+  // The schedule itself, with an entry for each row. The claims about what's due are about these.
+  pub readonly entries: List<Entry> = [],
+  // This only makes it fast: no record has to search the entries, or place a repeated rule again.
+  summaries: Map<Name, Summary> = Map(),
+}
+  // The summaries leave out no entry, and add nothing to them.
+  claim every entry in @entries {
+    @summaries.get(entry.series) is some(summary) and stands_for(summary, entry.term)
   }
-  claim every series, group in @by_series {
-    group.size > 0 and every entry in group { entry.series == series and @entries.has(entry) }
-  }
+  claim every series, summary in @summaries { is_taken_from(@entries, series, summary) }
 
 fn Schedule.add(edit self, take entry: Entry) {
   claim @entries == old @entries + [entry]
 
-  // The first entry with a term stands for its repeats, since it's the one that's shown on a tie.
-  if @indexed.add((entry.series, entry.term)) {
-    @by_series.get_or_insert(entry.series, []).push(entry)
-  }
-
+  @summaries.get_or_insert(entry.series, Summary {}).add(entry)
   @entries.push(entry)
 }
 
-pub fn Schedule.has(self, series: Name) -> Bool { @by_series.has(series) }
+pub fn Schedule.has(self, series: Name) -> Bool { @summaries.has(series) }
 
 fn term_of(text: Str) -> Term {
   if text.trim().lower_ascii() == "permanent" { return :permanent }
@@ -92,36 +94,45 @@ pub type Retention = refused(Refusal) | permanent(Text) | waiting | through(Text
 fn refused(reason: Str) -> Retention { :refused(Refusal { reason }) }
 
 // Every rule binds, so the latest cutoff stands. On a tie, it's the first rule's.
-fn latest_cutoff(fiscal: Calendar, entries: [Entry], trigger: Date) -> Retention {
+fn latest_cutoff(fiscal: Calendar, counted: Map<Rule, Text>, trigger: Date) -> Retention {
+  proved require not counted.is_empty()
   claim every day: Date {
-    ends_before(result, day) == every entry in entries { has_run_out(fiscal, entry, trigger, day) }
+    ends_before(result, day) == every rule, _ in counted { has_run_out(fiscal, rule, trigger, day) }
   }
 
   claim if result is :through(text, cutoff) {
-    any entry in entries { gives(fiscal, entry, trigger, text, cutoff) }
+    any rule, own in counted {
+      own == text and cutoffs.is_cutoff(fiscal, rule, trigger, cutoff)
+    }
   }
 
   var latest: (Str, Cutoff)? = none
-  for at, entry in entries {
-    invariant (latest is none) == (at == 0)
-    invariant if latest is some((text, last)) {
-      any done in entries[..at] { gives(fiscal, done, trigger, text, last) }
+  for rule, text in counted {
+    invariant if latest is none {
+      every other, _ in counted { _rest.has(other) }
+    }
+
+    invariant if latest is some((shown, last)) {
+      any done, own in counted {
+        own == shown and cutoffs.is_cutoff(fiscal, done, trigger, last)
+      }
     }
 
     invariant if latest is some((_, last)) {
       every day: Date {
-        (last.date < day) == every done in entries[..at] { has_run_out(fiscal, done, trigger, day) }
+        (last.date < day)
+          == every done, _ in counted { _rest.has(done) or has_run_out(fiscal, done, trigger, day) }
       }
     }
 
-    :counted(rule) = entry.term else panic("only rules that count years are placed")
     cutoff = cutoffs.place(fiscal, rule, trigger) catch e { return refused(e.message) }
-    proof runs_out_at(fiscal, entry, rule, trigger, cutoff)
+    proof runs_out_at(fiscal, rule, trigger, cutoff)
     if latest is some((_, other)) and other.date >= cutoff.date { continue }
-    latest = (entry.text, cutoff)
+    latest = (text, cutoff)
   }
 
-  (text, cutoff) = take latest else panic("a series has at least one rule")
+  prove latest is not none  // So no schedule can reach the panic below.
+  (text, cutoff) = take latest else panic("there's at least one rule")
   :through(text, cutoff)
 }
 
@@ -137,10 +148,8 @@ pub fn Schedule.retention(self, fiscal: Calendar, series: Name, trigger: Str) ->
     }
   }
 
-  entries = @by_series.get(series) else return refused("the series isn't in the schedule")
-  for entry in entries {
-    if entry.term is :unreadable(problem) { return refused("{problem}") }
-  }
+  summary = @summaries.get(series) else return refused("the series isn't in the schedule")
+  if summary.unreadable is some(problem) { return refused("{problem}") }
 
   date: Date? = if trigger.trim().is_empty() {
     none
@@ -148,15 +157,13 @@ pub fn Schedule.retention(self, fiscal: Calendar, series: Name, trigger: Str) ->
     outcomes.parse_trigger(trigger) catch refusal { return :refused(refusal) }
   }
 
-  if entries.first_where(entry => entry.term is :permanent) is some(entry) {
-    return :permanent(entry.text)
-  }
+  if summary.permanent is some(text) { return :permanent(text) }
 
   start = date else return :waiting
   prove every day: Date {
     is_expired(fiscal, @entries, series, trigger, day)
-      == every entry in entries { has_run_out(fiscal, entry, start, day) }
+      == every rule, _ in summary.counted { has_run_out(fiscal, rule, start, day) }
   }
 
-  latest_cutoff(fiscal, entries, start)
+  latest_cutoff(fiscal, summary.counted, start)
 }

@@ -2,10 +2,10 @@
 part of schedules
 
 // A rule has only one cutoff, so that one says when it runs out.
-proof fn runs_out_at(fiscal: Calendar, entry: Entry, rule: Rule, trigger: Date, cutoff: Cutoff) {
-  require entry.term == :counted(rule), cutoffs.is_cutoff(fiscal, rule, trigger, cutoff)
+proof fn runs_out_at(fiscal: Calendar, rule: Rule, trigger: Date, cutoff: Cutoff) {
+  require cutoffs.is_cutoff(fiscal, rule, trigger, cutoff)
   claim every day: Date {
-    has_run_out(fiscal, entry, trigger, day) == (cutoff.date < day)
+    has_run_out(fiscal, rule, trigger, day) == (cutoff.date < day)
   }
 
   prove every other: Cutoff {

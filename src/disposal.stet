@@ -163,14 +163,14 @@ fn Item.row(self, verdict: Verdict, legal_holds: Holds) -> List<Text> {
   @cells + [verdict.status.name, matters, rule] + outcome.cells()
 }
 
-// Passes the list of chosen rows to `add`, a row at a time. It also tells `on_refusal` of each of
-// them that's refused.
+// Passes the list of chosen rows to `add`, a row at a time. It also gives `on_refusal` the line of
+// each of them that's refused.
 pub fn write_list<E>(
   fiscal: Calendar,
   policy: Policy,
   inventory: Inventory,
   add: fn([u8]) fails E,
-  on_refusal: fn(Item, Refusal),
+  on_refusal: fn(Size, Refusal),
 ) {
   spec chosen = inventory.items.filter(item => item.is_chosen)
 
@@ -194,7 +194,7 @@ pub fn write_list<E>(
   send_row(inventory.header + added_columns, add)
   for at, item in inventory.items {
     if not item.is_chosen { continue }
-    if verdicts[at].retention is :refused(refusal) { on_refusal(item, refusal) }
+    if verdicts[at].retention is :refused(refusal) { on_refusal(item.line, refusal) }
     send_row(item.row(verdicts[at], policy.holds), add)
   }
 }

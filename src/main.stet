@@ -4,11 +4,12 @@ import system
 import time { Date }
 import ./calendar { Calendar }
 import ./cutoffs { Cutoff }
-import ./disposal
+import ./disposal { Inventory, Policy }
 import ./holds { Holds }
+import ./outcomes { Refusal }
 import ./records
 import ./rules
-import ./schedules
+import ./schedules { Schedule }
 import ./settings
 import ./sheets { BadFile }
 
@@ -59,6 +60,10 @@ fn unusable(file: cli.File, reason: Str) -> Stop {
   Stop { exit_code: exit_bad_input, message: "{file.text()}: {reason}" }
 }
 
+fn at_line(file: cli.File, line: Size, reason: Str) -> Text {
+  "{file.text()}: line {line}: {reason}"
+}
+
 fn read_file(file: cli.File) -> Text {
   io.read_text(file.path()) catch e {
     fail Stop { exit_code: exit_bad_input, message: e.unquoted() }
@@ -68,10 +73,6 @@ fn read_file(file: cli.File) -> Text {
 fn read_csv<T: Owned>(file: cli.File, parse: fn(Str) -> T fails BadFile) -> T {
   source = read_file(file)
   parse(source) catch e { fail unusable(file, e.reason) }
-}
-
-fn lost_output(cause: io.Error) -> Stop {
-  Stop { exit_code: exit_lost_output, message: "the output is incomplete: {cause}" }
 }
 
 fn open_calendar(file: cli.File) -> Calendar {
@@ -104,74 +105,91 @@ fn print_date(fiscal: Calendar, rule_text: Str, trigger: Date) {
   for note in cutoff.notes() { Console.print("Note:         {note}") }
 }
 
+// Prints what `write` passes to its first function, and reports each line of `file` that it passes
+// to its second as refused. Returns how many were.
+fn print_rows(
+  file: cli.File,
+  write: fn(fn([u8]) fails io.Error, fn(Size, Refusal)) fails io.Error,
+) -> Int {
+  var refused = 0
+  io.with_stdout(add => write(add, (line, refusal) => {
+    refused += 1
+    complain(at_line(file, line, refusal.reason))
+  })) catch e {
+    fail Stop { exit_code: exit_lost_output, message: "the output is incomplete: {e}" }
+  }
+
+  refused
+}
+
+// `total` is a count with its noun, such as "5 rows".
+fn refused_problem(refused: Int, total: Str) -> Text? {
+  if refused == 0 { return none }
+  "refused {refused.with_commas()} of {total}"
+}
+
+// Ends a run whose output is complete, with one message for all the problems that it had.
+fn stop_if_any(problems: [Text?]) {
+  found = problems.filter_map(problem => problem)
+  if not found.is_empty() {
+    fail Stop { exit_code: exit_refused, message: found.join(", and ") }
+  }
+}
+
 fn print_records(fiscal: Calendar, file: cli.File, common_rule: Str?) {
   if common_rule is some(text) { _ = parse_rule(text) }  // This reports a bad --rule just once.
 
   all = read_csv(file, source => records.parse(source, common_rule))
+  refused =
+    print_rows(file, (add, on_refusal) => { records.write_report(fiscal, all, add, on_refusal) })
 
-  var refused = 0
-  io.with_stdout(add => records.write_report(fiscal, all, add, (record, refusal) => {
-    refused += 1
-    complain("{file.text()}: line {record.line}: {refusal.reason}")
-  })) catch e {
-    fail lost_output(e)
-  }
-
-  if refused > 0 {
-    fail Stop {
-      exit_code: exit_refused,
-      message: "refused {refused.with_commas()} of {all.size.with_noun("record", "records")}",
-    }
-  }
+  stop_if_any([refused_problem(refused, all.size.with_noun("record", "records"))])
 }
 
-// Names each hold whose id no row has, and returns how many there are.
-fn report_unmatched(file: cli.File, legal_holds: Holds, inventory: disposal.Inventory) -> Int {
-  unmatched = legal_holds.unmatched(inventory.ids())
-  for hold in unmatched {
-    complain("{file.text()}: line {hold.line}: no row has the id {hold.named}")
-  }
+// What the files of `disposal` say. `unmatched` has a message for each hold whose id no row has.
+data DisposalInput { inventory: Inventory, policy: Policy, unmatched: List<Text> }
 
-  unmatched.size
+// Returns the holds, and the messages about those that are unmatched.
+fn read_holds(given: cli.File?, schedule: Schedule, inventory: Inventory) -> (Holds, List<Text>) {
+  file = given else return (Holds(), [])
+  legal_holds = read_csv(file, source => holds.parse(source, schedule))
+  unmatched = legal_holds.unmatched(inventory.ids())
+    .map(hold => at_line(file, hold.line, "no row has the id {hold.named}"))
+  (legal_holds, unmatched)
+}
+
+fn read_disposal_input(file: cli.File, options: DisposalOptions) -> DisposalInput {
+  inventory = read_csv(file, source => disposal.parse(source, options.only))
+  schedule = read_csv(options.schedule, schedules.parse)
+  (legal_holds, unmatched) = read_holds(options.holds, schedule, inventory)
+  policy = Policy { schedule, holds: legal_holds, on: options.on }
+  DisposalInput { inventory, policy, unmatched }
+}
+
+fn filter_problem(only: disposal.Filter?, chosen: Int) -> Text? {
+  if chosen > 0 { return none }
+  "found no row for --only {try only}"
+}
+
+fn holds_problem(unmatched: Int) -> Text? {
+  if unmatched == 0 { return none }
+  "found no row for {unmatched.with_noun("hold", "holds")}"
 }
 
 fn print_disposal(fiscal: Calendar, file: cli.File, options: DisposalOptions) {
-  inventory = read_csv(file, source => disposal.parse(source, options.only))
-  schedule = read_csv(options.schedule, schedules.parse)
-  legal_holds = match options.holds {
-    some(holds_file) => read_csv(holds_file, source => holds.parse(source, schedule))
-    none => Holds()
-  }
+  input = read_disposal_input(file, options)
+  refused = print_rows(file, (add, on_refusal) => {
+    disposal.write_list(fiscal, input.policy, input.inventory, add, on_refusal)
+  })
 
-  policy = disposal.Policy { schedule, holds: legal_holds, on: options.on }
-  var refused = 0
-  io.with_stdout(add => disposal.write_list(fiscal, policy, inventory, add, (item, refusal) => {
-    refused += 1
-    complain("{file.text()}: line {item.line}: {refusal.reason}")
-  })) catch e {
-    fail lost_output(e)
-  }
+  for message in input.unmatched { complain(message) }
 
-  var problems = List<Text>()
-  chosen = inventory.items.count(item => item.is_chosen)
-  if chosen == 0 and options.only is some(filter) {
-    problems.push("found no row for --only {filter}")
-  }
-
-  if refused > 0 {
-    problems.push("refused {refused.with_commas()} of {chosen.with_noun("row", "rows")}")
-  }
-
-  if options.holds is some(holds_file) {
-    unmatched = report_unmatched(holds_file, policy.holds, inventory)
-    if unmatched > 0 {
-      problems.push("found no row for {unmatched.with_noun("hold", "holds")}")
-    }
-  }
-
-  if not problems.is_empty() {
-    fail Stop { exit_code: exit_refused, message: problems.join(", and ") }
-  }
+  chosen = input.inventory.items.count(item => item.is_chosen)
+  stop_if_any([
+    filter_problem(options.only, chosen),
+    refused_problem(refused, chosen.with_noun("row", "rows")),
+    holds_problem(input.unmatched.size),
+  ])
 }
 
 fn run(options: Options) {

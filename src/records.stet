@@ -95,23 +95,24 @@ spec fn is_row_for(fiscal: Calendar, record: Record, row: [Text]) -> Bool {
     }
 }
 
-fn Record.row(self, fiscal: Calendar, on_refusal: fn(Record, Refusal)) -> List<Text> {
+fn Record.row(self, fiscal: Calendar, on_refusal: fn(Size, Refusal)) -> List<Text> {
   claim is_row_for(fiscal, self, result)
 
   outcome = Outcome.placed(@cutoff(fiscal)) catch refusal {
-    on_refusal(self, refusal)
+    on_refusal(@line, refusal)
     Outcome { refused: refusal.reason }
   }
 
   [@id, @trigger, @rule] + outcome.cells()
 }
 
-// Passes the report to `add`, a row at a time. It also tells `on_refusal` of each refused record.
+// Passes the report to `add`, a row at a time. It also gives `on_refusal` the line of each record
+// that's refused.
 pub fn write_report<E>(
   fiscal: Calendar,
   records: [Record],
   add: fn([u8]) fails E,
-  on_refusal: fn(Record, Refusal),
+  on_refusal: fn(Size, Refusal),
 ) {
   // After the header, each record gets one row, in order, unless the output fails.
   claim before send_row(row, _) {

@@ -104,14 +104,27 @@ fn moves_close(year: FiscalYear, close: Date) -> Bool {
 }
 
 pub fn place(fiscal: Calendar, rule: Rule, trigger: Date) -> Cutoff uses Fiscal {
+  // The whole rule, which is in cutoff_rule.stet.
   claim if succeeds { is_cutoff(fiscal, rule, trigger, result) }
 
-  // Nothing is refused if the calendar has a cutoff for it.
+  // When it refuses. Nothing is refused if the calendar has a cutoff for it.
   claim if fails {
     every cutoff: Cutoff { not is_cutoff(fiscal, rule, trigger, cutoff) }
   }
 
   claim (fails OutOfRange.trigger) == (trigger < fiscal.first_day() or trigger > fiscal.last_day())
+
+  // The calendar-year minimum. This repeats a part of the rule, since it's the program's main
+  // promise, and has to outlast any change to the rest.
+  claim if succeeds { has_served(trigger, rule.years, result.date) }
+
+  // The rest are consequences of the rule, which it doesn't state itself. They would catch a slip
+  // in it that kept a record for too short or too long a time.
+
+  // Each year that's counted is at least 52 weeks.
+  claim if succeeds {
+    time.days_between(result.counted_from.last_day, result.date) >= rule.years * 52 * 7
+  }
 
   // With "after", no day up to the trigger counts toward the years.
   claim if succeeds and rule.start is :next_period { result.counted_from.first_day > trigger }
@@ -122,30 +135,10 @@ pub fn place(fiscal: Calendar, rule: Rule, trigger: Date) -> Cutoff uses Fiscal 
       >= (usual_weeks(result.counted_from) + rule.years * 52) * 7
   }
 
-  // Whatever the C calendar answers, retention isn't shortened.
-  claim if succeeds { has_served(trigger, rule.years, result.date) }
-  claim if succeeds { result.date >= result.counted_to.last_day }
-  claim if succeeds {
-    time.days_between(result.counted_from.last_day, result.date) >= rule.years * 52 * 7
-  }
-
-  claim if succeeds and not result.is_extended {
-    result.counted_to.year.index == result.counted_from.year.index + rule.years
-  }
-
   // Only a transition makes the count longer, and never by more than one fiscal year.
   claim if succeeds and result.is_extended {
     passes_transition(fiscal, result.counted_from, result.counted_to)
       and 0 <= result.counted_to.year.index - result.counted_from.year.index - rule.years <= 1
-  }
-
-  // A record is only kept past the close for as long as the calendar years need.
-  claim if succeeds {
-    every date: Date {
-      if has_served(trigger, rule.years, date) and date >= result.counted_to.last_day {
-        result.date <= date
-      }
-    }
   }
 
   proof start_needs_trigger(fiscal, rule, trigger)

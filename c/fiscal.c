@@ -102,8 +102,6 @@ fiscal_status fiscal_build(const fiscal_settings *settings, fiscal_calendar **ca
 
 void fiscal_free(fiscal_calendar *calendar) { free(calendar); }
 
-int fiscal_year_count(const fiscal_calendar *calendar) { return calendar->count; }
-
 bool fiscal_year_at(const fiscal_calendar *calendar, int index, fiscal_year *year) {
   if (index < 0 || index >= calendar->count) return false;
   stored_year stored = calendar->years[index];

@@ -64,8 +64,6 @@ typedef struct fiscal_calendar fiscal_calendar;
 fiscal_status fiscal_build(const fiscal_settings *settings, fiscal_calendar **calendar);
 void fiscal_free(fiscal_calendar *calendar);
 
-int fiscal_year_count(const fiscal_calendar *calendar);
-
 /* The first year's index is 0. Returns false if there's no such year. */
 bool fiscal_year_at(const fiscal_calendar *calendar, int index, fiscal_year *year);
 

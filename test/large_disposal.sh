@@ -2,9 +2,7 @@
 # Lists 200,000 rows with 1,000 series and 20,000 holds, where thousands of rows share an id.
 set -eu
 
-cat > company.json <<'JSON'
-{ "first_year": 2001, "year_end": { "method": "last", "weekday": "saturday", "month": "june" } }
-JSON
+cp "$(dirname "$0")/june_company.json" company.json
 
 # Each series has two rules, and S0 is also permanent.
 awk 'BEGIN {

@@ -7,9 +7,7 @@ if [ ! -w /dev/full ]; then
   exit 0
 fi
 
-cat > company.json <<'JSON'
-{ "first_year": 2001, "year_end": { "method": "last", "weekday": "saturday", "month": "june" } }
-JSON
+cp "$(dirname "$0")/june_company.json" company.json
 
 # The refused record shows that lost output isn't reported as only a refusal.
 printf 'id,trigger\nA,2019-03-15\nB,never\n' > records.csv

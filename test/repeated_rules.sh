@@ -3,9 +3,7 @@
 # the same list, in about the same time.
 set -eu
 
-cat > company.json <<'JSON'
-{ "first_year": 2001, "year_end": { "method": "last", "weekday": "saturday", "month": "june" } }
-JSON
+cp "$(dirname "$0")/june_company.json" company.json
 
 # Prints a schedule with this many rows for each series.
 schedule() {

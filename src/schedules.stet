@@ -160,10 +160,8 @@ pub fn Schedule.retention(self, fiscal: Calendar, series: Name, trigger: Str) ->
   if summary.permanent is some(text) { return :permanent(text) }
 
   start = date else return :waiting
-  prove every day: Date {
-    is_expired(fiscal, @entries, series, trigger, day)
-      == every rule, _ in summary.counted { has_run_out(fiscal, rule, start, day) }
-  }
-
-  latest_cutoff(fiscal, summary.counted, start)
+  retention = latest_cutoff(fiscal, summary.counted, start)
+  proof expires_with_summary(fiscal, @entries, series, summary, trigger, start)
+  proof shown_rule_has_entry(fiscal, @entries, series, summary, start, retention)
+  retention
 }
